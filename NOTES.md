@@ -1,0 +1,26 @@
+# Notes
+
+## Open questions about the spec
+SPEC.md is a brief, so these were decided without the mill.
+
+- **Is a breakdown of the grower's own harvester excused?** It's taken to be the grower's risk, so
+  the turn is forfeited. A mill can choose otherwise in its terms.
+- **Does a forfeit ever lapse?** Not with time, and not by ordinary turns or burned cane. It stands
+  until the mill gives spare bins to make it up, and logs them as that. A mill that logs those bins
+  as an ordinary turn leaves the forfeit standing, and it then reduces any later right.
+- **Must a right be earned by a logged excuse?** No. Any shortfall that the grower didn't forfeit is
+  excused, including one from never being offered bins, or from an estimate that went up.
+- **Does the tolerance limit catching up?** No. It decides who is called even and who must pause,
+  but a small excused shortfall is still owed.
+- **Does a district's lost day excuse everybody?** A reason covers only the turn that it's logged
+  with. A day on which nobody was offered bins moves nobody, and needs no entry.
+
+## Rules that must always hold
+1. Bins the railway failed to supply never count against me.
+2. My right to catch up is whole kilograms, and never more than the crop I still have standing.
+3. Burned cane taken early still counts toward my share.
+4. I'm measured against the same share as everybody else, on my latest estimate.
+5. I can catch up all of a shortfall that wasn't my doing, and refusing bins never earns me more.
+6. I only have to pause if I'm really ahead by more than my tolerance, and never because a
+   neighbour refused bins. While cane is standing, somebody who has some may cut.
+7. Every bin that I was offered is accounted for, and an entry that's rejected changes nothing.
