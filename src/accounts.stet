@@ -1,0 +1,118 @@
+// One grower's account: the cane that the mill has taken, and what became of each bin it offered.
+// Nothing here depends on any other grower.
+
+pub type Kg = Int where it >= 0
+pub type Bins = Int where it >= 0
+pub type BinKg = Int where it >= 1
+pub type Percent = Decimal(2)
+pub type Tolerance = Percent where 0 <= it <= 100
+
+// What the mill has agreed with all of its growers.
+pub data Terms {
+  bin_kg: BinKg,  // A refused bin is never weighed, so it's taken to hold this much.
+  excuses_harvester: Bool = false,
+}
+
+// Why a grower left bins empty.
+pub type Reason =
+  | rain
+  | railway  // The bins came, but too late or unfit to fill.
+  | mill_breakdown
+  | paused  // The mill had told the grower to pause.
+  | harvester_breakdown
+  | declined
+
+pub fn Terms.excuses(self, reason: Reason) -> Bool {
+  match reason {
+    :rain | :railway | :mill_breakdown | :paused => true
+    :harvester_breakdown => @excuses_harvester
+    :declined => false
+  }
+}
+
+// An offer of bins, and what came of it. Bins that were neither filled nor refused are the ones
+// that the railway failed to supply.
+pub data Turn {
+  offered: Bins,
+  filled: Bins = 0,
+  refused: Bins = 0,
+  kg: Kg = 0,
+  reason: Reason? = none,
+}
+
+pub type Event = turn(Turn)
+
+pub table Problem        | message: Str {
+  more_bins_than_offered | "more bins were filled and refused than were offered"
+  weight_without_bins    | "there's a weight, but no bins were filled"
+  bins_without_weight    | "bins were filled, but there's no weight"
+  reason_missing         | "refused bins need a reason"
+  too_large              | "a total is too large to count"
+}
+
+// What became of the season's bins.
+pub data BinTally {
+  offered: Bins = 0,
+  filled: Bins = 0,
+  unsupplied: Bins = 0,
+  excused: Bins = 0,
+  forfeited: Bins = 0,
+}
+
+pub type Account {
+  pub readonly estimate_kg: Kg,
+  pub readonly tolerance: Tolerance,
+  pub readonly delivered_kg: Kg = 0,
+  pub readonly forfeited_kg: Kg = 0,
+  pub readonly bins: BinTally = BinTally {},
+}
+  // Every bin that was offered is accounted for.
+  claim @bins.offered == @bins.filled + @bins.unsupplied + @bins.excused + @bins.forfeited
+
+pub fn Account.new(estimate_kg: Kg, tolerance: Tolerance) -> Account {
+  Account { estimate_kg, tolerance }
+}
+
+// Returns the account as it is after the event.
+pub fn Account.after(self, event: Event, terms: Terms) -> Account {
+  match event {
+    :turn(turn) => @after_turn(turn, terms)
+  }
+}
+
+fn Account.after_turn(self, turn: Turn, terms: Terms) -> Account {
+  turn.validate()
+  forfeited = turn.forfeited_bins(terms)
+  lost_kg = forfeited.checked_mul(terms.bin_kg) else fail Problem.too_large
+
+  // The other counts are parts of this one, so they fit if it does.
+  offered = add(@bins.offered, turn.offered)
+  Account {
+    ..self,
+    delivered_kg: add(@delivered_kg, turn.kg),
+    forfeited_kg: add(@forfeited_kg, lost_kg),
+    bins: BinTally {
+      offered,
+      filled: @bins.filled + turn.filled,
+      unsupplied: @bins.unsupplied + (turn.offered - turn.filled - turn.refused),
+      excused: @bins.excused + (turn.refused - forfeited),
+      forfeited: @bins.forfeited + forfeited,
+    },
+  }
+}
+
+fn Turn.validate(self) {
+  if @refused > @offered - @filled { fail Problem.more_bins_than_offered }
+  if @filled == 0 and @kg > 0 { fail Problem.weight_without_bins }
+  if @filled > 0 and @kg == 0 { fail Problem.bins_without_weight }
+
+  // A guess here would either take a grower's right away or hand one out.
+  if @refused > 0 and @reason is none { fail Problem.reason_missing }
+}
+
+// Only a bin that arrived and was refused can be forfeited, whatever the day's reason.
+fn Turn.forfeited_bins(self, terms: Terms) -> Bins {
+  if @reason is some(reason) and not terms.excuses(reason) { @refused } else { 0 }
+}
+
+pub fn add(total: Int, more: Int) -> Int { total.checked_add(more) else fail Problem.too_large }

@@ -1,0 +1,55 @@
+const terms = Terms { bin_kg: 4000 }
+
+fn account_after(events: [Event]) -> Account {
+  var account = Account(1_000_000, 2)
+  for event in events { account = account.after(event, terms) }
+  account
+}
+
+test "a turn's bins are split by what became of them" {
+  account = account_after([
+    :turn(Turn { offered: 10, filled: 5, refused: 2, kg: 19_500, reason: :declined }),
+    :turn(Turn { offered: 6, refused: 6, reason: :rain }),
+  ])
+  expect account.bins
+    == BinTally { offered: 16, filled: 5, unsupplied: 3, excused: 6, forfeited: 2 }
+  expect account.delivered_kg == 19_500 and account.forfeited_kg == 8000
+}
+
+test "only declining and the grower's own harvester forfeit a turn" {
+  reason = each(Reason.all)
+  account = account_after([:turn(Turn { offered: 3, refused: 3, reason })])
+  expect account.forfeited_kg == if reason is :declined | :harvester_breakdown { 12_000 } else { 0 }
+}
+
+test "a mill can excuse harvester breakdowns" {
+  lenient = Terms { ..terms, excuses_harvester: true }
+  broke = Turn { offered: 3, refused: 3, reason: :harvester_breakdown }
+  expect Account(100_000, 2).after(:turn(broke), lenient).forfeited_kg == 0
+  declined = Turn { ..broke, reason: :declined }
+  expect Account(100_000, 2).after(:turn(declined), lenient).forfeited_kg == 12_000
+}
+
+test "bins that never came aren't forfeited, whatever the reason given" {
+  account = account_after([:turn(Turn { offered: 9, reason: each(Reason.all) })])
+  expect account.forfeited_kg == 0 and account.bins == BinTally { offered: 9, unsupplied: 9 }
+}
+
+test "a turn that contradicts itself is rejected" {
+  expect account_after([
+    :turn(Turn { offered: 3, filled: 2, refused: 2, kg: 1, reason: :rain }),
+  ]) fails :more_bins_than_offered
+  expect account_after([:turn(Turn { offered: 3, kg: 1 })]) fails :weight_without_bins
+  expect account_after([:turn(Turn { offered: 3, filled: 3 })]) fails :bins_without_weight
+  expect account_after([:turn(Turn { offered: 3, refused: 1 })]) fails :reason_missing
+}
+
+test "totals that don't fit are rejected" {
+  most = Int.max_value()
+  heavy = Event.turn(Turn { offered: 1, filled: 1, kg: most })
+  expect account_after([heavy, heavy]) fails :too_large
+  expect account_after([:turn(Turn { offered: most }), :turn(Turn { offered: 1 })]) fails :too_large
+  expect account_after([
+    :turn(Turn { offered: most, refused: most, reason: :declined }),
+  ]) fails :too_large
+}
