@@ -40,13 +40,19 @@ pub data Turn {
   reason: Reason? = none,
 }
 
-pub type Event = turn(Turn)
+pub type Event =
+  | turn(Turn)
+  | burned(Kg)    // Burned cane that was taken out of turn, as an emergency.
+  | make_up(Kg)   // Cane in spare bins that the mill gave to make up forfeited turns.
+  | estimate(Kg)  // A new estimate of the whole season's crop, including what's been delivered.
+  | finished      // The last cane has been cut, so the crop is what was delivered.
 
 pub table Problem        | message: Str {
   more_bins_than_offered | "more bins were filled and refused than were offered"
   weight_without_bins    | "there's a weight, but no bins were filled"
   bins_without_weight    | "bins were filled, but there's no weight"
   reason_missing         | "refused bins need a reason"
+  already_finished       | "the grower has finished, so a new estimate has to come first"
   too_large              | "a total is too large to count"
 }
 
@@ -63,7 +69,9 @@ pub type Account {
   pub readonly estimate_kg: Kg,
   pub readonly tolerance: Tolerance,
   pub readonly delivered_kg: Kg = 0,
-  pub readonly forfeited_kg: Kg = 0,
+  pub readonly burned_kg: Kg = 0,     // This is part of `delivered_kg`.
+  pub readonly forfeited_kg: Kg = 0,  // What has been made up is no longer in this.
+  pub readonly is_finished: Bool = false,
   pub readonly bins: BinTally = BinTally {},
 }
   // Every bin that was offered is accounted for.
@@ -73,11 +81,26 @@ pub fn Account.new(estimate_kg: Kg, tolerance: Tolerance) -> Account {
   Account { estimate_kg, tolerance }
 }
 
+// An estimate that's been overtaken gives way to the weighbridge.
+pub fn Account.crop_kg(self) -> Kg { max(@estimate_kg, @delivered_kg) }
+
+pub fn Account.standing_kg(self) -> Kg { @crop_kg() - @delivered_kg }
+
 // Returns the account as it is after the event.
 pub fn Account.after(self, event: Event, terms: Terms) -> Account {
   match event {
     :turn(turn) => @after_turn(turn, terms)
+    :burned(kg) => Account { ..@after_delivery(kg), burned_kg: add(@burned_kg, kg) }
+    :make_up(kg) => Account { ..@after_delivery(kg), forfeited_kg: max(@forfeited_kg - kg, 0) }
+    :estimate(kg) => Account { ..self, estimate_kg: kg, is_finished: false }
+    :finished => Account { ..self, estimate_kg: @delivered_kg, is_finished: true }
   }
+}
+
+fn Account.after_delivery(self, kg: Kg) -> Account {
+  // Cane from a finished farm is either under the wrong name, or a sign that more is standing.
+  if @is_finished and kg > 0 { fail Problem.already_finished }
+  Account { ..self, delivered_kg: add(@delivered_kg, kg) }
 }
 
 fn Account.after_turn(self, turn: Turn, terms: Terms) -> Account {
@@ -88,8 +111,7 @@ fn Account.after_turn(self, turn: Turn, terms: Terms) -> Account {
   // The other counts are parts of this one, so they fit if it does.
   offered = add(@bins.offered, turn.offered)
   Account {
-    ..self,
-    delivered_kg: add(@delivered_kg, turn.kg),
+    ..@after_delivery(turn.kg),
     forfeited_kg: add(@forfeited_kg, lost_kg),
     bins: BinTally {
       offered,

@@ -53,3 +53,29 @@ test "totals that don't fit are rejected" {
     :turn(Turn { offered: most, refused: most, reason: :declined }),
   ]) fails :too_large
 }
+
+test "burned cane is delivered cane, and leaves forfeits alone" {
+  account = account_after([:turn(Turn { offered: 1, refused: 1, reason: :declined }), :burned(700)])
+  expect account.delivered_kg == 700 and account.burned_kg == 700
+  expect account.standing_kg() == 999_300 and account.forfeited_kg == 4000
+}
+
+test "spare bins make up forfeits, but bank nothing against later ones" {
+  declined = Event.turn(Turn { offered: 2, refused: 2, reason: :declined })
+  expect account_after([declined, :make_up(3000)]).forfeited_kg == 5000
+  account = account_after([declined, :make_up(9000), declined])
+  expect account.forfeited_kg == 8000 and account.delivered_kg == 9000
+}
+
+test "the crop follows the latest estimate, and is never less than was delivered" {
+  expect account_after([:burned(700), :estimate(900)]).standing_kg() == 200
+  overtaken = account_after([:burned(700), :estimate(500)])
+  expect overtaken.crop_kg() == 700 and overtaken.standing_kg() == 0
+}
+
+test "a finished grower delivers nothing more until there's a new estimate" {
+  expect account_after([:burned(700), :finished]).crop_kg() == 700
+  late = each(Event.burned(1), :make_up(1), :turn(Turn { offered: 1, filled: 1, kg: 1 }))
+  expect account_after([:finished, late]) fails :already_finished
+  expect account_after([:finished, :estimate(10), late]).standing_kg() == 9
+}
