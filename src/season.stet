@@ -1,0 +1,54 @@
+// The library's entry point. Make a Season, add its growers, record events as they happen, and ask
+// for a report at any time.
+import ./accounts { Account, Event, Kg, Terms, Tolerance }
+import ./positions { Position, Share }
+
+pub table Problem  | message: Str {
+  unknown_grower   | "there's no such grower"
+  duplicate_grower | "the grower is listed twice"
+}
+
+pub type Season {
+  pub readonly terms: Terms,
+  pub readonly growers: Map<Text, Account> = Map(),
+
+  // The other totals are no larger, so keeping this one in range means that a report can't fail.
+  crop_kg: Kg = 0,
+}
+  claim @crop_kg == @growers.values().sum(account => account.crop_kg())
+
+pub data Line { grower: Text, account: Account, position: Position }
+
+// The lines are in the order in which the growers were added.
+pub data Report { share: Share, lines: List<Line> }
+
+pub fn Season.new(terms: Terms) -> Season { Season { terms } }
+
+pub fn Season.add_grower(edit self, grower: Str, estimate_kg: Kg, tolerance: Tolerance) {
+  claim if fails { identical(self, old self) }
+
+  if @growers.has(grower) { fail Problem.duplicate_grower }
+  @crop_kg = accounts.add(@crop_kg, estimate_kg)
+  @growers[grower] = Account(estimate_kg, tolerance)
+}
+
+pub fn Season.record(edit self, grower: Str, event: Event) {
+  claim if fails { identical(self, old self) }
+
+  before = @growers.get(grower) else fail Problem.unknown_grower
+  after = before.after(event, @terms)
+  @crop_kg = accounts.add(@crop_kg - before.crop_kg(), after.crop_kg())
+  @growers[grower] = after
+}
+
+pub fn Season.report(self) -> Report {
+  taken_kg = @growers.values().sum(account => account.delivered_kg)
+  share = Share { taken_kg, crop_kg: @crop_kg }
+  lines = @growers.map((grower, account) => Line {
+    grower,
+    account,
+    position: positions.position_of(account, share),
+  })
+
+  Report { share, lines }
+}
