@@ -86,6 +86,9 @@ pub fn Account.crop_kg(self) -> Kg { max(@estimate_kg, @delivered_kg) }
 
 pub fn Account.standing_kg(self) -> Kg { @crop_kg() - @delivered_kg }
 
+// What would have been delivered had no turn been forfeited. Nobody forfeits more than is standing.
+pub fn Account.counted_kg(self) -> Kg { @delivered_kg + min(@forfeited_kg, @standing_kg()) }
+
 // Returns the account as it is after the event.
 pub fn Account.after(self, event: Event, terms: Terms) -> Account {
   match event {

@@ -1,4 +1,9 @@
 // Where one grower stands against the whole district.
+//
+// A grower is measured twice: by cane delivered, and by cane counted, for which everybody's
+// forfeited turns are treated as filled. A right or a pause needs both measures to agree. Delivered
+// cane alone would make a grower wait for a neighbour who refuses bins. Counted cane alone would
+// let a grower catch up who isn't behind, and pause one who isn't ahead.
 import ./accounts { Account, Kg }
 
 // The part of the district's crop that the mill has taken, as an exact fraction.
@@ -17,11 +22,19 @@ pub fn Share.of_crop(self, crop_kg: Kg) -> Kg {
   crop_kg.mul_div(@taken_kg, @crop_kg, :floor) else never
 }
 
+pub data Pace { delivered: Share, counted: Share }
+
 pub type Status = ahead | even | behind
 
 pub data Position {
   ahead_kg: Int,  // This is negative for a grower who is behind.
   status: Status,
+
+  // A shortfall is split into these two.
+  catch_up_kg: Kg,
+  no_right_kg: Kg,
+
+  must_pause: Bool,
 }
 
 pub fn tolerance_kg(account: Account) -> Kg {
@@ -30,17 +43,24 @@ pub fn tolerance_kg(account: Account) -> Kg {
   account.crop_kg().mul_div(account.tolerance.units, 10_000, :floor) else never
 }
 
-pub fn position_of(account: Account, share: Share) -> Position {
-  ahead_kg = account.delivered_kg - share.of_crop(account.crop_kg())
+fn status_of(ahead_kg: Int, tolerance: Kg) -> Status {
+  if ahead_kg > tolerance { :ahead } else if ahead_kg < -tolerance { :behind } else { :even }
+}
+
+pub fn position_of(account: Account, pace: Pace) -> Position {
+  claim result.catch_up_kg <= account.standing_kg()
+  claim result.catch_up_kg + result.no_right_kg == max(-result.ahead_kg, 0)
+
+  ahead_kg = account.delivered_kg - pace.delivered.of_crop(account.crop_kg())
+  counted_ahead_kg = account.counted_kg() - pace.counted.of_crop(account.crop_kg())
+  shortfall_kg = max(-ahead_kg, 0)
+  catch_up_kg = min(shortfall_kg, max(-counted_ahead_kg, 0))
   tolerance = tolerance_kg(account)
   Position {
     ahead_kg,
-    status: if ahead_kg > tolerance {
-      :ahead
-    } else if ahead_kg < -tolerance {
-      :behind
-    } else {
-      :even
-    },
+    status: status_of(ahead_kg, tolerance),
+    catch_up_kg,
+    no_right_kg: shortfall_kg - catch_up_kg,
+    must_pause: not account.is_finished and min(ahead_kg, counted_ahead_kg) > tolerance,
   }
 }

@@ -1,7 +1,7 @@
 // The library's entry point. Make a Season, add its growers, record events as they happen, and ask
 // for a report at any time.
 import ./accounts { Account, Event, Kg, Terms, Tolerance }
-import ./positions { Position, Share }
+import ./positions { Pace, Position, Share }
 
 pub table Problem  | message: Str {
   unknown_grower   | "there's no such grower"
@@ -41,14 +41,21 @@ pub fn Season.record(edit self, grower: Str, event: Event) {
   @growers[grower] = after
 }
 
+pub fn Season.pace(self) -> Pace {
+  all = @growers.values()
+  Pace {
+    delivered: Share { taken_kg: all.sum(account => account.delivered_kg), crop_kg: @crop_kg },
+    counted: Share { taken_kg: all.sum(account => account.counted_kg()), crop_kg: @crop_kg },
+  }
+}
+
 pub fn Season.report(self) -> Report {
-  taken_kg = @growers.values().sum(account => account.delivered_kg)
-  share = Share { taken_kg, crop_kg: @crop_kg }
+  pace = @pace()
   lines = @growers.map((grower, account) => Line {
     grower,
     account,
-    position: positions.position_of(account, share),
+    position: positions.position_of(account, pace),
   })
 
-  Report { share, lines }
+  Report { share: pace.delivered, lines }
 }

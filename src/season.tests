@@ -1,4 +1,4 @@
-import ./accounts { Turn }
+import ./accounts { Bins, Reason, Turn }
 
 // Every grower has a tolerance of 2%, and a bin holds a tonne.
 fn season_of(estimates: [(Str, Kg)], events: [(Str, Event)]) -> Season {
@@ -14,6 +14,16 @@ fn pair(events: [(Str, Event)]) -> Season {
 }
 
 fn filled(kg: Kg) -> Event { :turn(Turn { offered: 1, filled: 1, kg }) }
+
+fn refused(bins: Bins, reason: Reason) -> Event {
+  :turn(Turn { offered: bins, refused: bins, reason })
+}
+
+fn unsupplied(bins: Bins) -> Event { :turn(Turn { offered: bins }) }
+
+fn Season.rights(self) -> List<Int> { @report().lines.map(line => Int(line.position.catch_up_kg)) }
+
+fn Season.pauses(self) -> List<Bool> { @report().lines.map(line => line.position.must_pause) }
 
 fn Season.ahead(self) -> List<Int> { @report().lines.map(line => line.position.ahead_kg) }
 
@@ -56,4 +66,63 @@ test "the largest crop is shared exactly, and a larger one is rejected" {
 test "each grower is added once, before their events" {
   expect season_of([("ann", 1), ("ann", 2)], []) fails Problem.duplicate_grower
   expect pair([("cy", :finished)]) fails Problem.unknown_grower
+}
+
+test "a shortfall that wasn't forfeited can all be caught up, while the leader pauses" {
+  lost = each(unsupplied(100), refused(100, :rain), refused(100, :mill_breakdown), unsupplied(0))
+  season = pair([("ann", lost), ("bob", filled(100_000))])
+  expect season.rights() == [50_000, 0] and season.pauses() == [false, true]
+}
+
+test "a forfeited turn earns no right, and nobody waits for it" {
+  season = pair([("ann", refused(100, :declined)), ("bob", filled(100_000))])
+  expect season.ahead() == [-50_000, 50_000]
+  expect season.rights() == [0, 0] and season.pauses() == [false, false]
+  expect season.report().lines[0].position.no_right_kg == 50_000
+}
+
+test "a forfeit doesn't swallow what the railway failed to supply" {
+  season =
+    pair([("ann", refused(100, :declined)), ("ann", unsupplied(100)), ("bob", filled(200_000))])
+  expect season.rights() == [50_000, 0]
+}
+
+test "a forfeit that was made up doesn't reduce a later right" {
+  season = pair([
+    ("ann", refused(100, :declined)),
+    ("bob", filled(100_000)),
+    ("ann", :make_up(100_000)),
+    ("ann", unsupplied(100)),
+    ("bob", filled(100_000)),
+  ])
+  expect season.rights() == [50_000, 0]
+}
+
+test "forfeits alone neither pause a grower nor give a neighbour a right" {
+  season = pair([("ann", refused(5000, :declined))])
+  expect season.rights() == [0, 0] and season.pauses() == [false, false]
+}
+
+test "burned cane pauses a grower until the others are within the tolerance" {
+  var season = pair([("ann", :burned(100_000)), ("ann", refused(50, :paused))])
+  season.record("bob", filled(59_998))
+  expect season.pauses() == [true, false]
+  season.record("bob", filled(2))
+  expect season.pauses() == [false, false] and season.rights() == [0, 20_000]
+}
+
+test "a right shrinks with the standing crop" {
+  var season = pair([("ann", filled(100_000)), ("bob", filled(1_000_000))])
+  expect season.rights() == [450_000, 0]
+  season.record("ann", :estimate(100_010))
+  expect season.rights() == [9, 0]
+  season.record("ann", :finished)
+  expect season.rights() == [0, 0]
+}
+
+test "overrunning an estimate doesn't escape a pause, but finishing does" {
+  var season = pair([("ann", filled(1_200_000))])
+  expect season.pauses() == [true, false]
+  season.record("ann", :finished)
+  expect season.pauses() == [false, false]
 }
