@@ -1,5 +1,6 @@
 // One grower's account: the cane that the mill has taken, and what became of each bin it offered.
 // Nothing here depends on any other grower.
+import ./problems { Problem }
 
 pub type Kg = Int where it >= 0
 pub type Bins = Int where it >= 0
@@ -46,15 +47,6 @@ pub type Event =
   | make_up(Kg)   // Cane in spare bins that the mill gave to make up forfeited turns.
   | estimate(Kg)  // A new estimate of the whole season's crop, including what's been delivered.
   | finished      // The last cane has been cut, so the crop is what was delivered.
-
-pub table Problem        | message: Str {
-  more_bins_than_offered | "more bins were filled and refused than were offered"
-  weight_without_bins    | "there's a weight, but no bins were filled"
-  bins_without_weight    | "bins were filled, but there's no weight"
-  reason_missing         | "refused bins need a reason"
-  already_finished       | "the grower has finished, so a new estimate has to come first"
-  too_large              | "a total is too large to count"
-}
 
 // What became of the season's bins.
 pub data BinTally {

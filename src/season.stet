@@ -2,11 +2,7 @@
 // for a report at any time.
 import ./accounts { Account, Event, Kg, Terms, Tolerance }
 import ./positions { Pace, Position, Share }
-
-pub table Problem  | message: Str {
-  unknown_grower   | "there's no such grower"
-  duplicate_grower | "the grower is listed twice"
-}
+import ./problems { Problem }
 
 pub type Season {
   pub readonly terms: Terms,

@@ -58,8 +58,8 @@ test "a season with no growers or no crop has a report" {
 test "the largest crop is shared exactly, and a larger one is rejected" {
   half = Int.max_value() / 2
   var season = season_of([("ann", half), ("bob", half)], [("ann", filled(half - 1))])
-  expect season.add_grower("cy", 2, 0) fails accounts.Problem.too_large
-  expect season.record("bob", :estimate(half + 2)) fails accounts.Problem.too_large
+  expect season.add_grower("cy", 2, 0) fails Problem.too_large
+  expect season.record("bob", :estimate(half + 2)) fails Problem.too_large
   expect season.ahead() == [half / 2, -(half / 2)]
 }
 
