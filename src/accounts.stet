@@ -81,8 +81,45 @@ pub fn Account.standing_kg(self) -> Kg { @crop_kg() - @delivered_kg }
 // What would have been delivered had no turn been forfeited. Nobody forfeits more than is standing.
 pub fn Account.counted_kg(self) -> Kg { @delivered_kg + min(@forfeited_kg, @standing_kg()) }
 
+spec fn weight_of(event: Event) -> Int {
+  match event {
+    :turn(turn) => turn.kg
+    :burned(kg) | :make_up(kg) => kg
+    :estimate(_) | :finished => 0
+  }
+}
+
+spec fn is_own_doing(turn: Turn, terms: Terms) -> Bool {
+  turn.reason == :declined or turn.reason == :harvester_breakdown and not terms.excuses_harvester
+}
+
 // Returns the account as it is after the event.
 pub fn Account.after(self, event: Event, terms: Terms) -> Account {
+  // Every kilogram counts as delivered, burned or not.
+  claim if succeeds { result.delivered_kg == @delivered_kg + weight_of(event) }
+  claim if succeeds {
+    result.estimate_kg == match event {
+      :estimate(kg) => kg
+      :finished => @delivered_kg
+      else => @estimate_kg
+    }
+  }
+
+  // Forfeits grow only by bins that the grower refused for a reason of their own.
+  claim if succeeds {
+    result.forfeited_kg == match event {
+      :turn(turn) if is_own_doing(turn, terms) => @forfeited_kg + turn.refused * terms.bin_kg
+      :make_up(kg) => max(@forfeited_kg - kg, 0)
+      else => @forfeited_kg
+    }
+  }
+
+  claim if succeeds and event is :turn(turn) {
+    result.bins.offered == @bins.offered + turn.offered
+      and result.bins.filled == @bins.filled + turn.filled
+      and result.bins.unsupplied == @bins.unsupplied + turn.offered - turn.filled - turn.refused
+  }
+
   match event {
     :turn(turn) => @after_turn(turn, terms)
     :burned(kg) => Account { ..@after_delivery(kg), burned_kg: add(@burned_kg, kg) }

@@ -23,6 +23,7 @@ pub fn Share.of_crop(self, crop_kg: Kg) -> Kg {
 }
 
 pub data Pace { delivered: Share, counted: Share }
+  where delivered.crop_kg == counted.crop_kg and delivered.taken_kg <= counted.taken_kg
 
 pub type Status = ahead | even | behind
 
@@ -50,6 +51,10 @@ fn status_of(ahead_kg: Int, tolerance: Kg) -> Status {
 pub fn position_of(account: Account, pace: Pace) -> Position {
   claim result.catch_up_kg <= account.standing_kg()
   claim result.catch_up_kg + result.no_right_kg == max(-result.ahead_kg, 0)
+
+  // Only a grower's own forfeits can cost them a right.
+  claim result.no_right_kg <= account.forfeited_kg
+  claim if result.must_pause { result.ahead_kg > tolerance_kg(account) }
 
   ahead_kg = account.delivered_kg - pace.delivered.of_crop(account.crop_kg())
   counted_ahead_kg = account.counted_kg() - pace.counted.of_crop(account.crop_kg())

@@ -30,6 +30,13 @@ pub fn Season.add_grower(edit self, grower: Str, estimate_kg: Kg, tolerance: Tol
 
 pub fn Season.record(edit self, grower: Str, event: Event) {
   claim if fails { identical(self, old self) }
+  claim if succeeds {
+    @growers[grower] == (old @growers)[grower].after(event, @terms)
+  }
+
+  claim every other: Text {
+    other == grower or @growers.get(other) == (old @growers).get(other)
+  }
 
   before = @growers.get(grower) else fail Problem.unknown_grower
   after = before.after(event, @terms)
@@ -45,7 +52,27 @@ pub fn Season.pace(self) -> Pace {
   }
 }
 
+// What each grower is promised of their line. It's worked out afresh from the account's own
+// figures.
+spec fn is_fair(line: Line, share: Share) -> Bool {
+  account = line.account
+  position = line.position
+  crop = max(account.estimate_kg, account.delivered_kg)
+  due = if share.crop_kg == 0 { 0 } else { crop * share.taken_kg / share.crop_kg }
+  shortfall = max(due - account.delivered_kg, 0)
+  position.ahead_kg == account.delivered_kg - due
+    and position.catch_up_kg <= crop - account.delivered_kg
+    and shortfall - account.forfeited_kg <= position.catch_up_kg <= shortfall
+    and (not position.must_pause or position.ahead_kg * 10_000 > crop * account.tolerance.units)
+}
+
 pub fn Season.report(self) -> Report {
+  claim result.share.crop_kg == @growers.values().sum(account => account.crop_kg())
+  claim result.share.taken_kg == @growers.values().sum(account => account.delivered_kg)
+  claim result.lines.map(line => line.grower) == @growers.keys()
+  claim result.lines.map(line => line.account) == @growers.values()
+  claim every line in result.lines { is_fair(line, result.share) }
+
   pace = @pace()
   lines = @growers.map((grower, account) => Line {
     grower,
