@@ -61,13 +61,14 @@ pub type Account {
   pub readonly estimate_kg: Kg,
   pub readonly tolerance: Tolerance,
   pub readonly delivered_kg: Kg = 0,
-  pub readonly burned_kg: Kg = 0,     // This is part of `delivered_kg`.
+  pub readonly burned_kg: Kg = 0,
   pub readonly forfeited_kg: Kg = 0,  // What has been made up is no longer in this.
   pub readonly is_finished: Bool = false,
   pub readonly bins: BinTally = BinTally {},
 }
   // Every bin that was offered is accounted for.
   claim @bins.offered == @bins.filled + @bins.unsupplied + @bins.excused + @bins.forfeited
+  claim @burned_kg <= @delivered_kg
 
 pub fn Account.new(estimate_kg: Kg, tolerance: Tolerance) -> Account {
   Account { estimate_kg, tolerance }

@@ -7,7 +7,10 @@ import ./accounts { BinKg, Terms }
 import ./input
 import ./log
 import ./output
+import ./promises
 import ./season { Report }
+
+must only panic explicitly
 
 // Reports how far each cane grower is ahead or behind, who may catch up and who must pause.
 data Options {

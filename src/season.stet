@@ -45,7 +45,14 @@ pub fn Season.record(edit self, grower: Str, event: Event) {
 }
 
 pub fn Season.pace(self) -> Pace {
+  claim never panics
+  claim result.delivered.crop_kg == @growers.values().sum(account => account.crop_kg())
+  claim result.delivered.taken_kg == @growers.values().sum(account => account.delivered_kg)
+  claim result.counted.taken_kg == @growers.values().sum(account => account.counted_kg())
+
   all = @growers.values()
+  proof sum_le(all, account => account.delivered_kg, account => account.counted_kg())
+  proof sum_le(all, account => account.counted_kg(), account => account.crop_kg())
   Pace {
     delivered: Share { taken_kg: all.sum(account => account.delivered_kg), crop_kg: @crop_kg },
     counted: Share { taken_kg: all.sum(account => account.counted_kg()), crop_kg: @crop_kg },
@@ -71,6 +78,10 @@ pub fn Season.report(self) -> Report {
   claim result.share.taken_kg == @growers.values().sum(account => account.delivered_kg)
   claim result.lines.map(line => line.grower) == @growers.keys()
   claim result.lines.map(line => line.account) == @growers.values()
+  claim every line in result.lines {
+    line.position == positions.position_of(line.account, @pace())
+  }
+
   claim every line in result.lines { is_fair(line, result.share) }
 
   pace = @pace()
