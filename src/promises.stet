@@ -22,18 +22,6 @@ pub proof fn only_standing_decides_positions(a: Season, b: Season, at: Size) {
   require every i in 0..ours.size { stand_alike(ours[i], theirs[i]) }
 
   claim position_of(ours[at], a.pace()) == position_of(theirs[at], b.pace())
-
-  totals_alike(ours, theirs)
-}
-
-proof fn totals_alike(a: [Account], b: [Account]) {
-  require a.size == b.size and every i in 0..a.size { stand_alike(a[i], b[i]) }
-
-  claim a.sum(account => account.crop_kg()) == b.sum(account => account.crop_kg())
-  claim a.sum(account => account.delivered_kg) == b.sum(account => account.delivered_kg)
-  claim a.sum(account => account.counted_kg()) == b.sum(account => account.counted_kg())
-
-  if a.size > 0 { totals_alike(a[..a.size - 1], b[..b.size - 1]) }
 }
 
 // However many more bins the railway had failed to supply, the grower would stand the same.
@@ -124,8 +112,6 @@ proof fn not_all_ahead(all: [Account], taken: Int, crop: Int) {
   }
 
   leads_add_up(all, taken, crop)
-  prove taken <= crop
-  prove every account in all { account.standing_kg() > 0 or lead(account, taken, crop) >= 0 }
 }
 
 // How far a grower is ahead, multiplied by the district's crop so that it's exact.
