@@ -126,3 +126,115 @@ test "overrunning an estimate doesn't escape a pause, but finishing does" {
   season.record("ann", :finished)
   expect season.pauses() == [false, false]
 }
+
+// The model below is written from README.md, and calls none of the library. Its numbers are small,
+// so that ties, overrun estimates and rounding come up often.
+type Small = Int where 0 <= it <= 40
+type Few = Int where 0 <= it <= 3
+type Who = Int where 0 <= it <= 2
+
+type Step =
+  | turn(filled: Few, refused: Few, unsupplied: Few, reason: Reason)
+  | burned(Few)
+  | make_up(Few)
+  | estimate(Small)
+  | finished
+
+data Farm { estimate: Int, delivered: Int = 0, forfeited: Int = 0, is_finished: Bool = false }
+
+fn Farm.crop(self) -> Int { max(@estimate, @delivered) }
+
+fn Farm.had_none_been_forfeited(self) -> Int { min(@delivered + @forfeited, @crop()) }
+
+// A filled bin weighs 2 kg, and a refused one is taken as 3.
+fn Step.event(self) -> Event {
+  match self {
+    :turn(full, empty, missing, reason) => :turn(Turn {
+      offered: full + empty + missing,
+      filled: full,
+      refused: empty,
+      kg: 2 * full,
+      reason,
+    })
+    :burned(kg) => :burned(kg)
+    :make_up(kg) => :make_up(kg)
+    :estimate(kg) => :estimate(kg)
+    :finished => :finished
+  }
+}
+
+// Returns none if the step should be rejected.
+fn Farm.after(self, step: Step, excuses_harvester: Bool) -> Farm? {
+  var farm = self
+  match step {
+    :turn(full, empty, _, reason) => {
+      farm.delivered += 2 * full
+      if reason == :declined or reason == :harvester_breakdown and not excuses_harvester {
+        farm.forfeited += 3 * empty
+      }
+    }
+    :burned(kg) => farm.delivered += kg
+    :make_up(kg) => {
+      farm.delivered += kg
+      farm.forfeited -= min(kg, farm.forfeited)
+    }
+    :estimate(kg) => farm = Farm { ..farm, estimate: kg, is_finished: false }
+    :finished => farm = Farm { ..farm, estimate: farm.delivered, is_finished: true }
+  }
+
+  if @is_finished and farm.delivered > @delivered { none } else { farm }
+}
+
+// Leads are multiplied by the district's crop, so that nothing is rounded before it's compared.
+fn expect_position(position: Position, farm: Farm, farms: [Farm], percent: Int) {
+  district = max(farms.sum(other => other.crop()), 1)
+  lead = farm.delivered * district - farm.crop() * farms.sum(other => other.delivered)
+  counted_lead = farm.had_none_been_forfeited() * district
+    - farm.crop() * farms.sum(other => other.had_none_been_forfeited())
+  allowed = farm.crop() * percent / 100 * district
+
+  var right = 0
+  while (right + 1) * district <= min(-lead, -counted_lead) { right += 1 }
+
+  expect position.ahead_kg == lead.ceil_div(district)
+  expect position.catch_up_kg == right
+  expect position.must_pause == (lead > allowed and counted_lead > allowed and not farm.is_finished)
+}
+
+test "a season agrees with a plain model after every step" (
+  estimates: [Small; 3],
+  percents: [Small; 3],
+  excuses_harvester: Bool,
+  steps: List<(Who, Step)>,
+) {
+  var season = Season(Terms { bin_kg: 3, excuses_harvester })
+  var farms = estimates.map(estimate => Farm { estimate })
+  for who in 0..3 {
+    season.add_grower("{who}", estimates[who], Tolerance.units(100 * percents[who]))
+  }
+
+  for (who, step) in steps {
+    if farms[who].after(step, excuses_harvester) is some(farm) {
+      farms[who] = farm
+      season.record("{who}", step.event())
+    } else {
+      expect season.record("{who}", step.event()) fails Problem.already_finished
+    }
+
+    for at, line in season.report().lines {
+      expect_position(line.position, farms[at], farms, percents[at])
+    }
+  }
+}
+
+test "README.md's example" {
+  var season = Season(Terms { bin_kg: 5000 })
+  season.add_grower("Rossi", 1_000_000, 2)
+  season.add_grower("Singh", 1_000_000, 2)
+  season.record("Rossi", :turn(Turn { offered: 20, filled: 20, kg: 100_000 }))
+  season.record("Singh", :turn(Turn { offered: 20, refused: 20, reason: :rain }))
+
+  lines = season.report().lines
+  expect lines[0].position.must_pause
+  expect lines[1].position.catch_up_kg == 50_000
+}
