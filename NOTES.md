@@ -24,3 +24,17 @@ SPEC.md is a brief, so these were decided without the mill.
 6. I only have to pause if I'm really ahead by more than my tolerance, and never because a
    neighbour refused bins. While cane is standing, somebody who has some may cut.
 7. Every bin that I was offered is accounted for, and an entry that's rejected changes nothing.
+
+## Other rules
+- Entries with the same date apply in the order of the log. Two identical rows are two deliveries.
+- A grower's name has to match exactly, apart from spaces around it. Extra columns are ignored.
+- One mistake stops the whole report. Rows after `--as-of` have to be well formed, but aren't
+  checked any further.
+- A turn is rejected if it has refused bins with no reason, more bins filled and refused than
+  offered, or only one of filled bins and a weight.
+- A grower who overruns their estimate has nothing standing, can still be paused, and is marked as
+  needing a new estimate.
+- Cane from a finished grower is rejected, until a new estimate reopens their season.
+- Forfeits count only up to the cane that's standing. Making up more than was forfeited banks nothing.
+- The table of bins is the season's history, so it keeps forfeited bins that were later made up.
+- A total that doesn't fit in a signed 64-bit number is rejected.

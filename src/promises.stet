@@ -47,7 +47,7 @@ pub fn burned_cane_counts(account: Account, terms: Terms, turn: Turn) -> Bool {
   stand_alike(in_turn, account.after(:burned(turn.kg), terms))
 }
 
-// Records a turn in which every bin was refused, for any reason. It returns true if the refuser's
+// Records a turn in which no bin was filled, whatever the reason. It returns true if the refuser's
 // right didn't grow, and the neighbour neither lost a right nor was made to pause.
 pub fn refusing_gains_nothing_and_harms_nobody(
   before: Season,
