@@ -106,6 +106,11 @@ pub fn Account.after(self, event: Event, terms: Terms) -> Account {
     }
   }
 
+  claim if succeeds { result.tolerance == @tolerance }
+  claim if succeeds {
+    result.is_finished == (event is :finished or @is_finished and event is not :estimate(_))
+  }
+
   // Forfeits grow only by bins that the grower refused for a reason of their own.
   claim if succeeds {
     result.forfeited_kg == match event {

@@ -22,6 +22,15 @@ pub fn Season.new(terms: Terms) -> Season { Season { terms } }
 
 pub fn Season.add_grower(edit self, grower: Str, estimate_kg: Kg, tolerance: Tolerance) {
   claim if fails { identical(self, old self) }
+  claim @terms == old @terms
+  claim if succeeds {
+    added = @growers[grower]
+    added.estimate_kg == estimate_kg and added.tolerance == tolerance and added.counted_kg() == 0
+  }
+
+  claim every other: Text {
+    other == grower or @growers.get(other) == (old @growers).get(other)
+  }
 
   if @growers.has(grower) { fail Problem.duplicate_grower }
   @crop_kg = accounts.add(@crop_kg, estimate_kg)
@@ -30,6 +39,7 @@ pub fn Season.add_grower(edit self, grower: Str, estimate_kg: Kg, tolerance: Tol
 
 pub fn Season.record(edit self, grower: Str, event: Event) {
   claim if fails { identical(self, old self) }
+  claim @terms == old @terms
   claim if succeeds {
     @growers[grower] == (old @growers)[grower].after(event, @terms)
   }
