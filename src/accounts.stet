@@ -94,8 +94,29 @@ spec fn is_own_doing(turn: Turn, terms: Terms) -> Bool {
   turn.reason == :declined or turn.reason == :harvester_breakdown and not terms.excuses_harvester
 }
 
+spec fn makes_sense(turn: Turn) -> Bool {
+  turn.filled + turn.refused <= turn.offered
+    and (turn.filled > 0) == (turn.kg > 0)
+    and (turn.refused == 0 or turn.reason is not none)
+}
+
+// An event is valid unless it contradicts itself, brings cane from a finished farm, or makes a
+// total too large to count.
+pub spec fn is_valid(event: Event, account: Account, terms: Terms) -> Bool {
+  if account.is_finished and weight_of(event) > 0 { return false }
+  if account.delivered_kg + weight_of(event) > Int.max_value() { return false }
+  :turn(turn) = event else return true
+  lost_kg = if is_own_doing(turn, terms) { turn.refused * terms.bin_kg } else { 0 }
+  makes_sense(turn)
+    and account.bins.offered + turn.offered <= Int.max_value()
+    and account.forfeited_kg + lost_kg <= Int.max_value()
+}
+
 // Returns the account as it is after the event.
 pub fn Account.after(self, event: Event, terms: Terms) -> Account {
+  claim never panics
+  claim succeeds == is_valid(event, self, terms)
+
   // Every kilogram counts as delivered, burned or not.
   claim if succeeds { result.delivered_kg == @delivered_kg + weight_of(event) }
   claim if succeeds {

@@ -54,6 +54,13 @@ test "totals that don't fit are rejected" {
   ]) fails :too_large
 }
 
+test "totals that just fit are accepted" {
+  most = Int.max_value()
+  expect account_after([:burned(most - 1), :make_up(1)]).delivered_kg == most
+  expect account_after([:turn(Turn { offered: most, refused: most, reason: :rain })]).bins.excused
+    == most
+}
+
 test "burned cane is delivered cane, and leaves forfeits alone" {
   account = account_after([:turn(Turn { offered: 1, refused: 1, reason: :declined }), :burned(700)])
   expect account.delivered_kg == 700 and account.burned_kg == 700

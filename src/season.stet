@@ -21,6 +21,8 @@ pub data Report { share: Share, lines: List<Line> }
 pub fn Season.new(terms: Terms) -> Season { Season { terms } }
 
 pub fn Season.add_grower(edit self, grower: Str, estimate_kg: Kg, tolerance: Tolerance) {
+  claim succeeds
+    == (not (old @growers).has(grower) and old @crop_kg + estimate_kg <= Int.max_value())
   claim if fails { identical(self, old self) }
   claim @terms == old @terms
   claim if succeeds {
@@ -37,7 +39,17 @@ pub fn Season.add_grower(edit self, grower: Str, estimate_kg: Kg, tolerance: Tol
   @growers[grower] = Account(estimate_kg, tolerance)
 }
 
+// The grower is known, the event is valid for them, and the district's crop can still be counted.
+pub spec fn Season.accepts(self, grower: Str, event: Event) -> Bool {
+  account = @growers.get(grower) else return false
+  district_kg = @growers.values().sum(each => each.crop_kg())
+  accounts.is_valid(event, account, @terms)
+    and account.after(event, @terms) returns after
+    and district_kg - account.crop_kg() + after.crop_kg() <= Int.max_value()
+}
+
 pub fn Season.record(edit self, grower: Str, event: Event) {
+  claim succeeds == (old self).accepts(grower, event)
   claim if fails { identical(self, old self) }
   claim @terms == old @terms
   claim if succeeds {
