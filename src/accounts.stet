@@ -71,6 +71,10 @@ pub type Account {
   claim @burned_kg <= @delivered_kg
 
 pub fn Account.new(estimate_kg: Kg, tolerance: Tolerance) -> Account {
+  claim result.estimate_kg == estimate_kg and result.tolerance == tolerance
+  claim result.delivered_kg == 0 and result.forfeited_kg == 0 and not result.is_finished
+  claim result.bins.offered == 0
+
   Account { estimate_kg, tolerance }
 }
 
@@ -90,8 +94,24 @@ spec fn weight_of(event: Event) -> Int {
   }
 }
 
+spec fn burned_weight_of(event: Event) -> Int {
+  if event is :burned(kg) { kg } else { 0 }
+}
+
 spec fn is_own_doing(turn: Turn, terms: Terms) -> Bool {
   turn.reason == :declined or turn.reason == :harvester_breakdown and not terms.excuses_harvester
+}
+
+// Only a turn has bins, and the ones that were refused are either all excused or all forfeited.
+spec fn bins_of(event: Event, terms: Terms) -> BinTally {
+  :turn(turn) = event else return BinTally {}
+  BinTally {
+    offered: turn.offered,
+    filled: turn.filled,
+    unsupplied: max(turn.offered - turn.filled - turn.refused, 0),
+    excused: if is_own_doing(turn, terms) { 0 } else { turn.refused },
+    forfeited: if is_own_doing(turn, terms) { turn.refused } else { 0 },
+  }
 }
 
 spec fn makes_sense(turn: Turn) -> Bool {
@@ -141,10 +161,14 @@ pub fn Account.after(self, event: Event, terms: Terms) -> Account {
     }
   }
 
-  claim if succeeds and event is :turn(turn) {
-    result.bins.offered == @bins.offered + turn.offered
-      and result.bins.filled == @bins.filled + turn.filled
-      and result.bins.unsupplied == @bins.unsupplied + turn.offered - turn.filled - turn.refused
+  claim if succeeds { result.burned_kg == @burned_kg + burned_weight_of(event) }
+  claim if succeeds {
+    bins = bins_of(event, terms)
+    result.bins.offered == @bins.offered + bins.offered
+      and result.bins.filled == @bins.filled + bins.filled
+      and result.bins.unsupplied == @bins.unsupplied + bins.unsupplied
+      and result.bins.excused == @bins.excused + bins.excused
+      and result.bins.forfeited == @bins.forfeited + bins.forfeited
   }
 
   match event {

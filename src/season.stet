@@ -30,6 +30,8 @@ pub fn Season.add_grower(edit self, grower: Str, estimate_kg: Kg, tolerance: Tol
     added.estimate_kg == estimate_kg and added.tolerance == tolerance and added.counted_kg() == 0
   }
 
+  claim if succeeds { @growers[grower] == Account(estimate_kg, tolerance) }
+  claim if succeeds { @growers.keys() == (old @growers).keys() + [grower] }
   claim every other: Text {
     other == grower or @growers.get(other) == (old @growers).get(other)
   }
@@ -52,6 +54,7 @@ pub fn Season.record(edit self, grower: Str, event: Event) {
   claim succeeds == (old self).accepts(grower, event)
   claim if fails { identical(self, old self) }
   claim @terms == old @terms
+  claim @growers.keys() == (old @growers).keys()
   claim if succeeds {
     @growers[grower] == (old @growers)[grower].after(event, @terms)
   }
