@@ -81,7 +81,11 @@ pub fn Account.new(estimate_kg: Kg, tolerance: Tolerance) -> Account {
 // An estimate that's been overtaken gives way to the weighbridge.
 pub fn Account.crop_kg(self) -> Kg { max(@estimate_kg, @delivered_kg) }
 
-pub fn Account.standing_kg(self) -> Kg { @crop_kg() - @delivered_kg }
+pub fn Account.standing_kg(self) -> Kg {
+  claim result == max(@estimate_kg - @delivered_kg, 0)
+
+  @crop_kg() - @delivered_kg
+}
 
 // What would have been delivered had no turn been forfeited. Nobody forfeits more than is standing.
 pub fn Account.counted_kg(self) -> Kg { @delivered_kg + min(@forfeited_kg, @standing_kg()) }

@@ -98,6 +98,37 @@ spec fn is_fair(line: Line, share: Share) -> Bool {
     and (not position.must_pause or position.ahead_kg * 10_000 > crop * account.tolerance.units)
 }
 
+// These restate README.md's "How it's worked out". They call none of the code that they check.
+spec fn crop_of(account: Account) -> Int { max(account.estimate_kg, account.delivered_kg) }
+
+spec fn with_forfeits_filled(account: Account) -> Int {
+  min(account.delivered_kg + account.forfeited_kg, crop_of(account))
+}
+
+spec fn share_of(crop: Int, taken: Int, district: Int) -> Int {
+  if district == 0 { 0 } else { crop * taken / district }
+}
+
+spec fn is_exact(position: Position, account: Account, all: [Account]) -> Bool {
+  crop = crop_of(account)
+  district = all.sum(each => crop_of(each))
+  ahead = account.delivered_kg - share_of(crop, all.sum(each => each.delivered_kg), district)
+  ahead_if_filled = with_forfeits_filled(account)
+    - share_of(crop, all.sum(each => with_forfeits_filled(each)), district)
+
+  // A tolerance is in hundredths of a percent, and it's compared without rounding.
+  allowed = crop * account.tolerance.units
+  position.ahead_kg == ahead
+    and (position.status == :ahead) == (ahead * 10_000 > allowed)
+    and (position.status == :behind) == (-ahead * 10_000 > allowed)
+    and position.catch_up_kg == max(min(-ahead, -ahead_if_filled), 0)
+    and position.no_right_kg == max(-ahead, 0) - position.catch_up_kg
+    and position.must_pause
+      == (ahead * 10_000 > allowed
+        and ahead_if_filled * 10_000 > allowed
+        and not account.is_finished)
+}
+
 pub fn Season.report(self) -> Report {
   claim result.share.crop_kg == @growers.values().sum(account => account.crop_kg())
   claim result.share.taken_kg == @growers.values().sum(account => account.delivered_kg)
@@ -108,8 +139,11 @@ pub fn Season.report(self) -> Report {
   }
 
   claim every line in result.lines { is_fair(line, result.share) }
+  claim every line in result.lines { is_exact(line.position, line.account, @growers.values()) }
 
   pace = @pace()
+  prove pace.delivered.crop_kg == @growers.values().sum(each => crop_of(each))
+  prove pace.counted.taken_kg == @growers.values().sum(each => with_forfeits_filled(each))
   lines = @growers.map((grower, account) => Line {
     grower,
     account,
