@@ -2,7 +2,7 @@
 // calls this code. A promise that's a plain function returns whether it held, and claims that it
 // always does.
 import ./accounts { Account, Bins, Kg, Terms, Turn }
-import ./positions { Share, position_of }
+import ./positions { Pace, Share, position_of }
 import ./season { Season }
 
 // A position depends on nothing else, either in the grower's account or in anybody else's.
@@ -88,6 +88,144 @@ proof fn share_grows(before: Share, after: Share, crop_kg: Kg) {
   claim if crop_kg <= before.crop_kg {
     after.of_crop(crop_kg) - before.of_crop(crop_kg) <= after.taken_kg - before.taken_kg
   }
+}
+
+// A grower who delivered or forfeited as large a part of their crop as anybody has only themselves
+// to blame for being behind, and has no right to catch up.
+pub fn own_doing_earns_no_right(season: Season, account: Account) -> Bool {
+  require every other in season.growers.values() {
+    other.counted_kg() * account.crop_kg()
+      <= (account.delivered_kg + account.forfeited_kg) * other.crop_kg()
+  }
+
+  claim result
+
+  pace = season.pace()
+  proof none_further(
+    season.growers.values(),
+    account.delivered_kg + account.forfeited_kg,
+    account.crop_kg(),
+  )
+  proof share_at_most(pace.counted, account.crop_kg(), account.delivered_kg + account.forfeited_kg)
+  position_of(account, pace).catch_up_kg == 0
+}
+
+proof fn share_at_most(share: Share, crop_kg: Kg, limit: Int) {
+  require 0 <= limit, share.taken_kg * crop_kg <= limit * share.crop_kg
+
+  claim share.of_crop(crop_kg) <= limit
+}
+
+// If nobody has had more than `taken` in every `crop` kilograms, then nor has the district.
+proof fn none_further(all: [Account], taken: Int, crop: Int) {
+  require every account in all { account.counted_kg() * crop <= taken * account.crop_kg() }
+
+  claim all.sum(account => account.counted_kg()) * crop
+    <= taken * all.sum(account => account.crop_kg())
+
+  if all.size > 0 { none_further(all[..all.size - 1], taken, crop) }
+}
+
+// Until somebody forfeits a turn, nobody who is ahead and still cutting escapes a pause.
+pub fn leaders_pause(season: Season, account: Account) -> Bool {
+  require every other in season.growers.values() { other.forfeited_kg == 0 }
+  require not account.is_finished
+  claim result
+
+  position = position_of(account, season.pace())
+  position.must_pause == (position.status == :ahead)
+}
+
+// Compares a season in which a grower declines some bins with one in which they fill them. It
+// returns true if declining gave them no more cane, counting their right, and paused no neighbour
+// who has no forfeits. If nobody else has any, it mustn't have given them a larger right either.
+pub fn declining_is_no_better_than_filling(
+  before: Season,
+  grower: Str,
+  neighbour: Str,
+  bins: Bins,
+) -> Bool {
+  require before.growers.has(grower) and before.growers.has(neighbour) and grower != neighbour
+  require bins * before.terms.bin_kg <= before.growers[grower].standing_kg()
+  claim result
+
+  kg = bins * before.terms.bin_kg
+  var declined = copy before, filled = copy before
+  {
+    declined.record(grower, :turn(Turn { offered: bins, refused: bins, reason: :declined }))
+    filled.record(grower, :turn(Turn { offered: bins, filled: bins, kg }))
+  } catch _ {
+    return true
+  }
+
+  pace_declined = declined.pace()
+  pace_filled = filled.pace()
+  own_declined = declined.growers[grower]
+  own_filled = filled.growers[grower]
+  other = before.growers[neighbour]
+  others_forfeited =
+    filled.growers.any((name, account) => name != grower and account.forfeited_kg > 0)
+  prove own_declined.counted_kg() == own_filled.counted_kg()
+  prove own_declined.crop_kg() == own_filled.crop_kg()
+  prove own_filled.crop_kg() <= pace_filled.counted.crop_kg
+  prove pace_declined.counted.crop_kg == pace_filled.counted.crop_kg
+  prove pace_declined.counted.taken_kg == pace_filled.counted.taken_kg
+  prove pace_declined.delivered.taken_kg + kg == pace_filled.delivered.taken_kg
+  proof sole_forfeits(filled, grower)
+  proof rights_compare(own_declined, pace_declined, own_filled, pace_filled)
+  proof pauses_agree(other, pace_declined, pace_filled)
+
+  right_declined = position_of(own_declined, pace_declined).catch_up_kg
+  right_filled = position_of(own_filled, pace_filled).catch_up_kg
+  right_declined - kg <= right_filled
+    and (others_forfeited or right_declined == right_filled)
+    and (other.forfeited_kg > 0
+      or position_of(other, pace_declined).must_pause == position_of(other, pace_filled).must_pause)
+}
+
+// True if the two measures differ only by this account's forfeits.
+spec fn has_every_forfeit(account: Account, pace: Pace) -> Bool {
+  pace.counted.taken_kg - pace.delivered.taken_kg == account.counted_kg() - account.delivered_kg
+}
+
+proof fn sole_forfeits(season: Season, grower: Str) {
+  require season.growers.has(grower)
+
+  claim season.growers.any((name, account) => name != grower and account.forfeited_kg > 0)
+    or has_every_forfeit(season.growers[grower], season.pace())
+
+  all = season.growers.values()
+  if not season.growers.any((name, account) => name != grower and account.forfeited_kg > 0) {
+    at = season.growers.keys().find(grower) else never
+    sum_differs_at(all, at, account => account.counted_kg(), account => account.delivered_kg)
+  }
+}
+
+proof fn rights_compare(declined: Account, slower: Pace, filled: Account, faster: Pace) {
+  spec kg = filled.delivered_kg - declined.delivered_kg
+  spec right_declined = position_of(declined, slower).catch_up_kg
+  spec right_filled = position_of(filled, faster).catch_up_kg
+
+  require kg >= 0, slower.delivered.taken_kg + kg == faster.delivered.taken_kg
+  require slower.counted == faster.counted, declined.counted_kg() == filled.counted_kg()
+  require declined.crop_kg() == filled.crop_kg() <= faster.counted.crop_kg
+
+  claim right_declined - kg <= right_filled
+  claim if has_every_forfeit(filled, faster) { right_declined == right_filled }
+
+  share_grows(slower.delivered, faster.delivered, filled.crop_kg())
+  share_grows(faster.delivered, faster.counted, filled.crop_kg())
+}
+
+// A grower without forfeits is paused by the counted measure alone.
+proof fn pauses_agree(account: Account, a: Pace, b: Pace) {
+  require a.counted == b.counted
+
+  claim account.forfeited_kg > 0
+    or position_of(account, a).must_pause == position_of(account, b).must_pause
+
+  share_grows(a.delivered, a.counted, account.crop_kg())
+  share_grows(b.delivered, b.counted, account.crop_kg())
 }
 
 // The pauses never stop the mill.

@@ -103,6 +103,25 @@ test "forfeits alone neither pause a grower nor give a neighbour a right" {
   expect season.rights() == [0, 0] and season.pauses() == [false, false]
 }
 
+// The next two are the cases in NOTES.md's open question about two growers who both forfeit.
+test "growers who forfeit alike lose no right against each other" {
+  season = pair([
+    ("ann", refused(100, :declined)),
+    ("bob", refused(100, :declined)),
+    ("ann", unsupplied(100)),
+    ("bob", filled(100_000)),
+  ])
+  expect season.rights() == [50_000, 0] and season.pauses() == [false, true]
+}
+
+test "a neighbour's larger forfeit outweighs a grower's own" {
+  bobs: List<(Str, Event)> = [("bob", filled(100_000)), ("bob", refused(500, :declined))]
+  declined = pair(bobs + [("ann", refused(100, :declined))])
+  expect declined.rights() == [50_000, 0] and declined.pauses() == [false, true]
+  accepted = pair(bobs + [("ann", filled(100_000))])
+  expect accepted.rights() == [0, 0] and accepted.pauses() == [false, false]
+}
+
 test "burned cane pauses a grower until the others are within the tolerance" {
   var season = pair([("ann", :burned(100_000)), ("ann", refused(50, :paused))])
   season.record("bob", filled(59_998))
