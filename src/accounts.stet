@@ -90,7 +90,7 @@ pub fn Account.standing_kg(self) -> Kg {
 // What would have been delivered had no turn been forfeited. Nobody forfeits more than is standing.
 pub fn Account.counted_kg(self) -> Kg { @delivered_kg + min(@forfeited_kg, @standing_kg()) }
 
-spec fn weight_of(event: Event) -> Int {
+pub spec fn weight_of(event: Event) -> Int {
   match event {
     :turn(turn) => turn.kg
     :burned(kg) | :make_up(kg) => kg
@@ -98,16 +98,16 @@ spec fn weight_of(event: Event) -> Int {
   }
 }
 
-spec fn burned_weight_of(event: Event) -> Int {
+pub spec fn burned_weight_of(event: Event) -> Int {
   if event is :burned(kg) { kg } else { 0 }
 }
 
-spec fn is_own_doing(turn: Turn, terms: Terms) -> Bool {
+pub spec fn is_own_doing(turn: Turn, terms: Terms) -> Bool {
   turn.reason == :declined or turn.reason == :harvester_breakdown and not terms.excuses_harvester
 }
 
 // Only a turn has bins, and the ones that were refused are either all excused or all forfeited.
-spec fn bins_of(event: Event, terms: Terms) -> BinTally {
+pub spec fn bins_of(event: Event, terms: Terms) -> BinTally {
   :turn(turn) = event else return BinTally {}
   BinTally {
     offered: turn.offered,

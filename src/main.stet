@@ -6,6 +6,7 @@ import time { Date }
 import ./accounts { BinKg, Terms }
 import ./input
 import ./log
+import ./log_promises
 import ./output
 import ./promises
 import ./season { Report }

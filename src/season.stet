@@ -63,10 +63,10 @@ pub fn Season.record(edit self, grower: Str, event: Event) {
     other == grower or @growers.get(other) == (old @growers).get(other)
   }
 
-  before = @growers.get(grower) else fail Problem.unknown_grower
-  after = before.after(event, @terms)
-  @crop_kg = accounts.add(@crop_kg - before.crop_kg(), after.crop_kg())
-  @growers[grower] = after
+  edit account = @growers.get(grower) else fail Problem.unknown_grower
+  after = account.after(event, @terms)
+  @crop_kg = accounts.add(@crop_kg - account.crop_kg(), after.crop_kg())
+  account = after
 }
 
 pub fn Season.pace(self) -> Pace {

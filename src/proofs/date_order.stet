@@ -2,7 +2,7 @@
 part of log
 
 // Where each entry of `in_date_order` was in the log.
-spec fn sources(entries: [Entry]) -> [Int] {
+pub spec fn sources(entries: [Entry]) -> [Int] {
   claim result.size == entries.size
 
   last = entries.last() else return []
@@ -21,7 +21,7 @@ pub proof fn dates_ascend(entries: [Entry]) {
   if entries.size > 0 { dates_ascend(entries[..entries.size - 1]) }
 }
 
-proof fn sources_match(entries: [Entry]) {
+pub proof fn sources_match(entries: [Entry]) {
   spec from = sources(entries)
 
   claim every i in 0..entries.size {
@@ -31,13 +31,13 @@ proof fn sources_match(entries: [Entry]) {
   if entries.size > 0 { sources_match(entries[..entries.size - 1]) }
 }
 
-proof fn source_is_used_once(entries: [Entry], source: Int) {
+pub proof fn source_is_used_once(entries: [Entry], source: Int) {
   claim sources(entries).count_of(source) == if 0 <= source < entries.size { 1 } else { 0 }
 
   if entries.size > 0 { source_is_used_once(entries[..entries.size - 1], source) }
 }
 
-proof fn days_keep_their_order(entries: [Entry]) {
+pub proof fn days_keep_their_order(entries: [Entry]) {
   spec from = sources(entries)
   spec ordered = in_date_order(entries)
 

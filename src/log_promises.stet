@@ -1,0 +1,95 @@
+// Proves the promises about a whole log, through `log.fold`, which is what the command calls.
+// Nothing calls this code.
+part proofs/log_totals
+
+import time { Date }
+import ./accounts { Account, Event, Terms, bins_of, burned_weight_of, weight_of }
+import ./log { Entry, fold, in_date_order, is_due, place_of, replay }
+import ./season { Season }
+
+spec fn applies_to(entry: Entry, grower: Str, last_day: Date?) -> Bool {
+  entry.grower == grower and is_due(entry, last_day)
+}
+
+// What an account adds up. These don't depend on the order of the log.
+pub type Total = delivered | burned | offered | filled | unsupplied | excused | forfeited
+
+spec fn total_in(account: Account, total: Total) -> Int {
+  match total {
+    :delivered => account.delivered_kg
+    :burned => account.burned_kg
+    :offered => account.bins.offered
+    :filled => account.bins.filled
+    :unsupplied => account.bins.unsupplied
+    :excused => account.bins.excused
+    :forfeited => account.bins.forfeited
+  }
+}
+
+spec fn added_by(event: Event, total: Total, terms: Terms) -> Int {
+  match total {
+    :delivered => weight_of(event)
+    :burned => burned_weight_of(event)
+    :offered => bins_of(event, terms).offered
+    :filled => bins_of(event, terms).filled
+    :unsupplied => bins_of(event, terms).unsupplied
+    :excused => bins_of(event, terms).excused
+    :forfeited => bins_of(event, terms).forfeited
+  }
+}
+
+spec fn logged(entries: [Entry], grower: Str, last_day: Date?, total: Total, terms: Terms) -> Int {
+  entries.sum(entry => if applies_to(entry, grower, last_day) {
+    added_by(entry.event, total, terms)
+  } else {
+    0
+  })
+}
+
+// No kilogram or bin is lost, counted twice or given to the wrong grower.
+pub fn totals_match_the_log(
+  start: Season,
+  entries: [Entry],
+  last_day: Date?,
+  grower: Str,
+  total: Total,
+) -> Account {
+  require start.growers.has(grower)
+  claim if succeeds {
+    total_in(result, total)
+      == total_in(start.growers[grower], total)
+        + logged(entries, grower, last_day, total, start.terms)
+  }
+
+  folded = fold(start, entries, last_day)
+  proof replay_adds_up(start, in_date_order(entries), last_day, grower, total)
+  proof order_keeps_totals(entries, grower, last_day, total, start.terms)
+  folded.growers[grower]
+}
+
+// Finishing sets an estimate too.
+spec fn sets_estimate(entry: Entry, grower: Str, last_day: Date?) -> Bool {
+  applies_to(entry, grower, last_day) and entry.event is :estimate(_) | :finished
+}
+
+// True if no later day sets this grower's estimate, and nor does a later row of the same day.
+spec fn is_last_word(entries: [Entry], at: Int, last_day: Date?) -> Bool {
+  latest = entries.get(at) else return false
+  is_due(latest, last_day) and every i, other in entries {
+    if sets_estimate(other, latest.grower, last_day) {
+      other.date < latest.date or other.date == latest.date and i <= at
+    }
+  }
+}
+
+// The latest estimate is the one in force, wherever it is in the log.
+pub fn latest_estimate_wins(start: Season, entries: [Entry], last_day: Date?, at: Size) -> Account {
+  require at < entries.size and start.growers.has(entries[at].grower)
+  claim if succeeds and entries[at].event is :estimate(kg) and is_last_word(entries, at, last_day) {
+    result.estimate_kg == kg
+  }
+
+  folded = fold(start, entries, last_day)
+  proof last_word_stands(start, entries, last_day, at)
+  folded.growers[entries[at].grower]
+}
