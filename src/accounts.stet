@@ -118,7 +118,7 @@ pub spec fn bins_of(event: Event, terms: Terms) -> BinTally {
   }
 }
 
-spec fn makes_sense(turn: Turn) -> Bool {
+pub spec fn makes_sense(turn: Turn) -> Bool {
   turn.filled + turn.refused <= turn.offered
     and (turn.filled > 0) == (turn.kg > 0)
     and (turn.refused == 0 or turn.reason is not none)

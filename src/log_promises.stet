@@ -1,11 +1,13 @@
 // Proves the promises about a whole log, through `log.fold`, which is what the command calls.
 // Nothing calls this code.
-part proofs/log_totals
+part proofs/log_totals, proofs/two_logs
 
 import time { Date }
-import ./accounts { Account, Event, Terms, bins_of, burned_weight_of, weight_of }
+import ./accounts { Account, Event, Reason, Terms, Turn, bins_of, burned_weight_of, weight_of }
 import ./log { Entry, fold, in_date_order, is_due, place_of, replay }
-import ./season { Season }
+import ./positions
+import ./promises { stand_alike }
+import ./season { Report, Season }
 
 spec fn applies_to(entry: Entry, grower: Str, last_day: Date?) -> Bool {
   entry.grower == grower and is_due(entry, last_day)
@@ -92,4 +94,40 @@ pub fn latest_estimate_wins(start: Season, entries: [Entry], last_day: Date?, at
   folded = fold(start, entries, last_day)
   proof last_word_stands(start, entries, last_day, at)
   folded.growers[entries[at].grower]
+}
+
+spec fn have_same_positions(a: Report, b: Report) -> Bool {
+  a.share == b.share and a.lines.size == b.lines.size and every i, line in a.lines {
+    line.grower == b.lines[i].grower and line.position == b.lines[i].position
+  }
+}
+
+// True if the entries are the same, or if the cane of a turn without refusals was taken burned.
+spec fn is_same_or_burned(entry: Entry, other: Entry) -> Bool {
+  other == entry
+    or entry.event is :turn(turn)
+      and turn.refused == 0
+      and other == Entry { ..entry, event: :burned(turn.kg) }
+}
+
+// Had any of a log's deliveries been burned cane, the log would still be accepted, and on any day
+// everybody would stand the same.
+pub fn burned_cane_counts_all_season(
+  start: Season,
+  in_turns: [Entry],
+  burned: [Entry],
+  last_day: Date?,
+) -> ProofOnly<Bool> {
+  proved require in_turns.size == burned.size
+  proved require every i, entry in in_turns { is_same_or_burned(entry, burned[i]) }
+  claim succeeds and result
+
+  as_it_was = fold(start, in_turns, last_day) catch _ { return proof_only(true) }
+  proof order_keeps_stand_ins(in_turns, burned, start.terms)
+  proof replays_alike(start, in_date_order(in_turns), in_date_order(burned), last_day)
+  had_it_burned = fold(start, burned, last_day)
+  ours = as_it_was.report()
+  theirs = had_it_burned.report()
+  proof reports_alike(as_it_was, had_it_burned)
+  proof_only(have_same_positions(ours, theirs))
 }

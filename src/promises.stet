@@ -6,7 +6,7 @@ import ./positions { Pace, Share, position_of }
 import ./season { Season }
 
 // A position depends on nothing else, either in the grower's account or in anybody else's.
-fn stand_alike(a: Account, b: Account) -> Bool {
+pub fn stand_alike(a: Account, b: Account) -> Bool {
   a.estimate_kg == b.estimate_kg
     and a.tolerance == b.tolerance
     and a.delivered_kg == b.delivered_kg
