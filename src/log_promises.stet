@@ -131,3 +131,46 @@ pub fn burned_cane_counts_all_season(
   proof reports_alike(as_it_was, had_it_burned)
   proof_only(have_same_positions(ours, theirs))
 }
+
+// The entry as it would be had the mill never offered the bins that didn't come, nor those that
+// were refused with this excuse.
+spec fn without_lost_bins(entry: Entry, excuse: Reason) -> Entry {
+  :turn(turn) = entry.event else return entry
+  refused = if turn.reason == excuse { 0 } else { turn.refused }
+  offered = min(turn.filled + refused, turn.offered)
+  Entry { ..entry, event: :turn(Turn { ..turn, offered, refused }) }
+}
+
+spec fn offers_nothing(entry: Entry) -> Bool { entry.event is :turn(turn) and turn.offered == 0 }
+
+// Strike out of a log every bin that the railway didn't supply or that came late or unfit, and
+// every turn that's left with none. The log is still accepted, and on any day everybody stands the
+// same. So too for the bins that were lost to rain, the mill or a pause.
+pub fn lost_bins_never_count_all_season(
+  start: Season,
+  entries: [Entry],
+  struck_out: [Entry],
+  excuse: Reason,
+  last_day: Date?,
+) -> ProofOnly<Bool> {
+  spec trimmed = entries.map(entry => without_lost_bins(entry, excuse))
+
+  proved require excuse is :railway | :rain | :mill_breakdown | :paused
+  proved require identical(struck_out, trimmed.filter(entry => not offers_nothing(entry)))
+  claim succeeds and result
+
+  as_it_was = fold(start, entries, last_day) catch _ { return proof_only(true) }
+  prove every entry in entries {
+    has_same_effect(entry.event, without_lost_bins(entry, excuse).event, start.terms)
+  }
+
+  proof order_keeps_stand_ins(entries, trimmed, start.terms)
+  proof replays_alike(start, in_date_order(entries), in_date_order(trimmed), last_day)
+  proof order_ignores_empty_turns(trimmed)
+  proof replay_ignores_empty_turns(start, in_date_order(trimmed), last_day)
+  never_offered = fold(start, struck_out, last_day)
+  ours = as_it_was.report()
+  theirs = never_offered.report()
+  proof reports_alike(as_it_was, never_offered)
+  proof_only(have_same_positions(ours, theirs))
+}

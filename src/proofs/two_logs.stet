@@ -127,3 +127,69 @@ proof fn reports_alike(a: Season, b: Season) {
 
   values_are_alike(a, b)
 }
+
+spec fn without_empty_turns(entries: [Entry]) -> [Entry] {
+  entries.filter(entry => not offers_nothing(entry))
+}
+
+proof fn place_splits_dates(date: Date, before: [Entry], after: [Entry]) {
+  require every entry in before { entry.date <= date }
+  require every entry in after { date < entry.date }
+
+  claim place_of(date, before + after) == before.size
+}
+
+proof fn order_ignores_empty_turns(entries: [Entry]) {
+  claim identical(
+    in_date_order(without_empty_turns(entries)),
+    without_empty_turns(in_date_order(entries)),
+  )
+
+  if entries.last() is some(last) {
+    rest = entries[..entries.size - 1]
+    ordered = in_date_order(rest)
+    at = place_of(last.date, ordered)
+    before = without_empty_turns(ordered[..at])
+    after = without_empty_turns(ordered[at..])
+    order_ignores_empty_turns(rest)
+    log.dates_ascend(rest)
+    prove every entry in ordered[..at] { entry.date <= last.date }
+    place_splits_dates(last.date, before, after)
+    prove identical(without_empty_turns(ordered), before + after)
+    prove identical(
+      without_empty_turns(in_date_order(entries)),
+      before + without_empty_turns([last]) + after,
+    )
+    prove identical(
+      without_empty_turns(entries),
+      without_empty_turns(rest) + without_empty_turns([last]),
+    )
+  }
+}
+
+proof fn empty_turn_changes_nothing(season: Season, entry: Entry) {
+  require offers_nothing(entry), log.recorded(season, entry) succeeds
+
+  claim identical(log.recorded(season, entry), season)
+}
+
+proof fn replay_ignores_empty_turns(start: Season, entries: [Entry], last_day: Date?) {
+  require replay(start, entries, last_day) succeeds
+
+  claim identical(
+    replay(start, without_empty_turns(entries), last_day),
+    replay(start, entries, last_day),
+  )
+
+  if entries.last() is some(last) {
+    rest = entries[..entries.size - 1]
+    replay_ignores_empty_turns(start, rest, last_day)
+    prove identical(
+      without_empty_turns(entries),
+      without_empty_turns(rest) + without_empty_turns([last]),
+    )
+    if offers_nothing(last) and is_due(last, last_day) {
+      empty_turn_changes_nothing(replay(start, rest, last_day), last)
+    }
+  }
+}
