@@ -1,4 +1,5 @@
 import ./accounts { Bins, Reason, Turn }
+import ./model { Farm, Hundredths, Mill, Small, Step, Who }
 
 // Every grower has a tolerance of 2%, and a bin holds a tonne.
 fn season_of(estimates: [(Str, Kg)], events: [(Str, Event)]) -> Season {
@@ -25,6 +26,10 @@ fn Season.rights(self) -> List<Int> { @report().lines.map(line => Int(line.posit
 
 fn Season.pauses(self) -> List<Bool> { @report().lines.map(line => line.position.must_pause) }
 
+fn Season.statuses(self) -> List<positions.Status> {
+  @report().lines.map(line => line.position.status)
+}
+
 fn Season.ahead(self) -> List<Int> { @report().lines.map(line => line.position.ahead_kg) }
 
 test "growers are even when the same share of each crop is taken" {
@@ -34,10 +39,17 @@ test "growers are even when the same share of each crop is taken" {
 }
 
 test "a grower is even up to and including the tolerance" {
-  expect pair([("ann", filled(40_000))]).report().lines.map(line => line.position.status)
-    == [:even, :even]
-  expect pair([("ann", filled(40_002))]).report().lines.map(line => line.position.status)
-    == [:ahead, :behind]
+  expect pair([("ann", filled(40_000))]).statuses() == [:even, :even]
+  expect pair([("ann", filled(40_002))]).statuses() == [:ahead, :behind]
+}
+
+test "a tolerance's hundredths count" {
+  var season = Season(Terms { bin_kg: 1000 })
+  for grower in ["ann", "bob"] { season.add_grower(grower, 1_000_000, 2.57) }
+  season.record("ann", filled(51_400))
+  expect season.statuses() == [:even, :even] and season.pauses() == [false, false]
+  season.record("ann", filled(2))
+  expect season.statuses() == [:ahead, :behind] and season.pauses() == [true, false]
 }
 
 test "burned cane counts toward the share" {
@@ -146,28 +158,8 @@ test "overrunning an estimate doesn't escape a pause, but finishing does" {
   expect season.pauses() == [false, false]
 }
 
-// The model below is written from README.md, and calls none of the library. Its numbers are small,
-// so that ties, overrun estimates and rounding come up often.
-type Small = Int where 0 <= it <= 40
-type Few = Int where 0 <= it <= 3
-type Who = Int where 0 <= it <= 2
-
-type Step =
-  | turn(filled: Few, refused: Few, unsupplied: Few, reason: Reason)
-  | burned(Few)
-  | make_up(Few)
-  | estimate(Small)
-  | finished
-
-data Farm { estimate: Int, delivered: Int = 0, forfeited: Int = 0, is_finished: Bool = false }
-
-fn Farm.crop(self) -> Int { max(@estimate, @delivered) }
-
-fn Farm.had_none_been_forfeited(self) -> Int { min(@delivered + @forfeited, @crop()) }
-
-// A filled bin weighs 2 kg, and a refused one is taken as 3.
-fn Step.event(self) -> Event {
-  match self {
+fn event_of(step: Step) -> Event {
+  match step {
     :turn(full, empty, missing, reason) => :turn(Turn {
       offered: full + empty + missing,
       filled: full,
@@ -182,66 +174,31 @@ fn Step.event(self) -> Event {
   }
 }
 
-// Returns none if the step should be rejected.
-fn Farm.after(self, step: Step, excuses_harvester: Bool) -> Farm? {
-  var farm = self
-  match step {
-    :turn(full, empty, _, reason) => {
-      farm.delivered += 2 * full
-      if reason == :declined or reason == :harvester_breakdown and not excuses_harvester {
-        farm.forfeited += 3 * empty
-      }
-    }
-    :burned(kg) => farm.delivered += kg
-    :make_up(kg) => {
-      farm.delivered += kg
-      farm.forfeited -= min(kg, farm.forfeited)
-    }
-    :estimate(kg) => farm = Farm { ..farm, estimate: kg, is_finished: false }
-    :finished => farm = Farm { ..farm, estimate: farm.delivered, is_finished: true }
-  }
-
-  if @is_finished and farm.delivered > @delivered { none } else { farm }
-}
-
-// Leads are multiplied by the district's crop, so that nothing is rounded before it's compared.
-fn expect_position(position: Position, farm: Farm, farms: [Farm], percent: Int) {
-  district = max(farms.sum(other => other.crop()), 1)
-  lead = farm.delivered * district - farm.crop() * farms.sum(other => other.delivered)
-  counted_lead = farm.had_none_been_forfeited() * district
-    - farm.crop() * farms.sum(other => other.had_none_been_forfeited())
-  allowed = farm.crop() * percent / 100 * district
-
-  var right = 0
-  while (right + 1) * district <= min(-lead, -counted_lead) { right += 1 }
-
-  expect position.ahead_kg == lead.ceil_div(district)
-  expect position.catch_up_kg == right
-  expect position.must_pause == (lead > allowed and counted_lead > allowed and not farm.is_finished)
-}
-
 test "a season agrees with a plain model after every step" (
-  estimates: [Small; 3],
-  percents: [Small; 3],
+  growers: [(Small, Small, Hundredths); 3],
   excuses_harvester: Bool,
   steps: List<(Who, Step)>,
 ) {
   var season = Season(Terms { bin_kg: 3, excuses_harvester })
-  var farms = estimates.map(estimate => Farm { estimate })
-  for who in 0..3 {
-    season.add_grower("{who}", estimates[who], Tolerance.units(100 * percents[who]))
+  var farms = List<Farm>()
+  for who, (estimate, percent, hundredths) in growers {
+    tolerance = 100 * percent + hundredths
+    season.add_grower("{who}", estimate, Tolerance.units(tolerance))
+    farms.push(Farm { estimate, tolerance })
   }
 
   for (who, step) in steps {
-    if farms[who].after(step, excuses_harvester) is some(farm) {
-      farms[who] = farm
-      season.record("{who}", step.event())
-    } else {
-      expect season.record("{who}", step.event()) fails Problem.already_finished
+    var expected: Problem? = none, found: Problem? = none
+    farms[who] = farms[who].after(step, Mill { load_kg: 1, excuses_harvester }) catch problem {
+      expected = problem
+      farms[who]
     }
 
+    season.record("{who}", event_of(step)) catch problem { found = problem }
+    expect found == expected
     for at, line in season.report().lines {
-      expect_position(line.position, farms[at], farms, percents[at])
+      expect line.position == farms[at].position_among(farms)
+      expect line.account.bins == farms[at].bins and line.account.burned_kg == farms[at].burned
     }
   }
 }
