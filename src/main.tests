@@ -1,5 +1,6 @@
 // These tests run the real main on a simulated machine.
 import server/scenarios { CommandResult, run_command, start_command, write_file }
+import ./model { Farm, Hundredths, Mill, Small, Step, Who }
 
 const demo_growers: [u8] = embed "../demo/growers.csv"
 const demo_log: [u8] = embed "../demo/log.csv"
@@ -95,5 +96,137 @@ test "a reader that goes away ends the tool with 141" with scenarios {
     process = start_command(demo)
     process.close_output()
     expect process.wait_for_exit(1m) == 141
+  })
+}
+
+// The rest of this file writes a generated season as the two files, and works out from the model
+// what the command should print.
+const names: List<Text> = ["Walker", "Di Bella", "Nguyen"]
+
+// These ascend, though their days and months don't.
+const dates: List<Text> = ["2027-09-30", "2027-10-01", "2027-10-02", "2027-12-31", "2028-01-01"]
+
+type Day = Int where 0 <= it <= 4
+data Row { day: Day, who: Who, step: Step }
+type Rows = List<Row> where it.size <= 30
+
+fn two_places(hundredths: Int) -> Text { "{hundredths / 100}.{(hundredths % 100).zero_pad(2)}" }
+
+fn growers_file(farms: [Farm]) -> Text {
+  var text = "grower,estimate_kg,tolerance_percent\n"
+  for who, farm in farms {
+    text.add("{names[who]},{farm.estimate},{two_places(farm.tolerance)}\n")
+  }
+
+  text
+}
+
+fn cell(number: Int) -> Text {
+  if number == 0 { "" } else { "{number}" }
+}
+
+fn log_file(rows: [Row], load_kg: Int) -> Text {
+  var text = "date,grower,event,offered,filled,refused,kg,reason\n"
+  for row in rows {
+    cells: Text = match row.step {
+      :turn(full, empty, missing, reason) => {
+        bins = "{full + empty + missing},{cell(full)},{cell(empty)}"
+        "turn,{bins},{cell(2 * full * load_kg)},{reason?.name else ""}"
+      }
+      :burned(loads) => "burned,,,,{loads * load_kg},"
+      :make_up(loads) => "make_up,,,,{loads * load_kg},"
+      :estimate(loads) => "estimate,,,,{loads * load_kg},"
+      :finished => "finished,,,,,"
+    }
+
+    text.add("{dates[row.day]},{names[row.who]},{cells}\n")
+  }
+
+  text
+}
+
+data BadRow { at: Int, message: Text }
+
+// Goes through the log once for each day, and so needs no sort.
+fn farms_after(start: [Farm], rows: [Row], last_day: Day, mill: Mill) -> List<Farm> {
+  var farms = copy start
+  for day in 0..=last_day {
+    for at, row in rows {
+      if row.day != day { continue }
+      farms[row.who] = farms[row.who].after(row.step, mill) catch problem {
+        fail BadRow { at, message: "line {at + 2}: {names[row.who]}: {problem.message}" }
+      }
+    }
+  }
+
+  farms
+}
+
+fn figures(numbers: [Int]) -> Text { numbers.map(number => number.with_commas()).join(" ") }
+
+// Returns the report's lines, with one space between cells.
+fn expected_report(farms: [Farm]) -> List<Text> {
+  taken = farms.sum(farm => farm.delivered)
+  crop = farms.sum(farm => farm.crop())
+  percent = two_places(taken * 10_000 / max(crop, 1))
+  var lines: List<Text> = [
+    "The mill has taken {taken.with_commas()} kg of {crop.with_commas()} kg ({percent}%).",
+    "",
+    "Kilograms Standing Delivered Burned Ahead Catch up No right Status",
+  ]
+  for who, farm in farms {
+    position = farm.position_among(farms)
+    cane = figures([farm.crop() - farm.delivered, farm.delivered, farm.burned])
+    gaps = figures([position.ahead_kg, position.catch_up_kg, position.no_right_kg])
+    var status: Text = if farm.is_finished { "finished" } else { position.status.name }
+    if position.must_pause { status.add(", MUST PAUSE") }
+    if farm.delivered > farm.estimate { status.add(", needs a new estimate") }
+    lines.push("{names[who]} {cane} {gaps} {status}")
+  }
+
+  lines.append(["", "Bins Offered Filled Not supplied Excused Forfeited"])
+  for who, farm in farms {
+    bins = farm.bins
+    counts = figures([bins.offered, bins.filled, bins.unsupplied, bins.excused, bins.forfeited])
+    lines.push("{names[who]} {counts}")
+  }
+
+  lines
+}
+
+// Each row that should be rejected is checked and then taken out, so every run ends in a report.
+test "the command prints what a plain model expects, for a log in any order" (
+  growers: [(Small, Small, Hundredths); 3],
+  excuses_harvester: Bool,
+  is_heavy: Bool,
+  log_rows: Rows,
+  as_of: Day?,
+) with scenarios {
+  mill = Mill { load_kg: if is_heavy { 333 } else { 1 }, excuses_harvester }
+  start = growers.map(((loads, percent, hundredths)) => Farm {
+    estimate: loads * mill.load_kg,
+    tolerance: 100 * percent + hundredths,
+  })
+
+  var arguments = "growers log --bin-kg {3 * mill.load_kg}"
+  if excuses_harvester { arguments.add(" --excuse-harvester") }
+  if as_of is some(day) { arguments.add(" --as-of {dates[day]}") }
+
+  scenarios.run(main, autostart: false, () => {
+    var rows: List<Row> = copy log_rows
+    write_file("growers", growers_file(start))
+    loop {
+      write_file("log", log_file(rows, mill.load_kg))
+      run = run_command(arguments)
+      farms = farms_after(start, rows, as_of else 4, mill) catch bad {
+        expect run == CommandResult { exit_code: 1, stderr: "cane: log: {bad.message}\n" }
+        _ = rows.remove(bad.at)
+        continue
+      }
+
+      expect run.exit_code == 0 and run.stderr == ""
+      expect run.stdout.lines().map(line => line.words().list().join(" ")) == expected_report(farms)
+      break
+    }
   })
 }
