@@ -32,3 +32,10 @@ expect_line 'farm1 8,400,000 0 0 -4,195,800 0 4,195,800 behind'
 expect_line 'farm1999 4,200,000 4,200,000 0 4,200 0 0 even'
 expect_line 'farm0 840 0 840 0 0'
 expect_line 'farm1 840 0 0 0 840'
+
+# A report that can't be written mustn't pass for one that was.
+if [ -w /dev/full ]; then
+  code=0
+  "$PROGRAM" growers.csv log.csv --bin-kg 5000 > /dev/full 2> errors || code=$?
+  [ "$code" -eq 3 ] || { echo "expected exit code 3 on a full disk, not $code"; cat errors; exit 1; }
+fi
