@@ -160,10 +160,6 @@ pub fn lost_bins_never_count_all_season(
   claim succeeds and result
 
   as_it_was = fold(start, entries, last_day) catch _ { return proof_only(true) }
-  prove every entry in entries {
-    has_same_effect(entry.event, without_lost_bins(entry, excuse).event, start.terms)
-  }
-
   proof order_keeps_stand_ins(entries, trimmed, start.terms)
   proof replays_alike(start, in_date_order(entries), in_date_order(trimmed), last_day)
   proof order_ignores_empty_turns(trimmed)

@@ -224,6 +224,7 @@ proof fn pauses_agree(account: Account, a: Pace, b: Pace) {
   claim account.forfeited_kg > 0
     or position_of(account, a).must_pause == position_of(account, b).must_pause
 
+  // In each season, the counted share is at least the delivered one.
   share_grows(a.delivered, a.counted, account.crop_kg())
   share_grows(b.delivered, b.counted, account.crop_kg())
 }

@@ -74,8 +74,6 @@ proof fn crops_are_equal(a: Season, b: Season) {
 
   claim a.growers.values().sum(each => each.crop_kg())
     == b.growers.values().sum(each => each.crop_kg())
-
-  values_are_alike(a, b)
 }
 
 proof fn seasons_stay_alike(a: Season, b: Season, entry: Entry, other: Entry) {
@@ -92,8 +90,6 @@ proof fn seasons_stay_alike(a: Season, b: Season, entry: Entry, other: Entry) {
     a.terms,
   )
   crops_are_equal(a, b)
-  prove a.accepts(entry.grower, entry.event)
-  prove b.accepts(other.grower, other.event)
 }
 
 proof fn replays_alike(start: Season, entries: [Entry], others: [Entry], last_day: Date?) {
@@ -160,10 +156,6 @@ proof fn order_ignores_empty_turns(entries: [Entry]) {
       without_empty_turns(in_date_order(entries)),
       before + without_empty_turns([last]) + after,
     )
-    prove identical(
-      without_empty_turns(entries),
-      without_empty_turns(rest) + without_empty_turns([last]),
-    )
   }
 }
 
@@ -184,10 +176,6 @@ proof fn replay_ignores_empty_turns(start: Season, entries: [Entry], last_day: D
   if entries.last() is some(last) {
     rest = entries[..entries.size - 1]
     replay_ignores_empty_turns(start, rest, last_day)
-    prove identical(
-      without_empty_turns(entries),
-      without_empty_turns(rest) + without_empty_turns([last]),
-    )
     if offers_nothing(last) and is_due(last, last_day) {
       empty_turn_changes_nothing(replay(start, rest, last_day), last)
     }
