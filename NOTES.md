@@ -6,10 +6,10 @@ SPEC.md is a brief, so these were decided without the mill.
 - **When two growers both forfeit, should one's forfeit outweigh the other's?** It does today, since
   everybody's forfeits are weighed together. Take two equal crops. Bob fills 100 t and declines
   500 t, and Ann declines the only 100 t that she's offered. She may catch up 50 t and he must pause,
-  though had she filled her bins they'd be even. So rules 5 and 6 always hold against never being
-  offered the bins, but against filling them they can fail where both growers have forfeits. Making
-  each forfeit stand alone would mend that, but strain rule 1: if both declined 100 t, and the railway
-  then failed Ann while Bob delivered 100 t, she'd have no right.
+  though had she filled her bins they'd be even. So a forfeit keeps rules 5 and 6 when it's compared
+  with never being offered the bins, but can break them when it's compared with filling them. Making
+  each forfeit stand alone would mend that, but strain rule 1: if both declined 100 t, and the
+  railway then failed Ann while Bob delivered 100 t, she'd have no right.
 - **Is a breakdown of the grower's own harvester excused?** It's taken to be the grower's risk, so
   the turn is forfeited. A mill can choose otherwise in its terms.
 - **Does a forfeit ever lapse?** Not with time, and not by ordinary turns or burned cane. It stands

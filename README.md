@@ -78,23 +78,55 @@ From a module in src/:
 and `input` reads the CSV files. Only src/main.stet does any input or output.
 
 ## What's proved
-These hold for every season that the library accepts:
-- However many bins the railway failed to supply, every grower's position, right and pause is the
-  same as if those bins had never been offered.
+The proofs begin at the library's growers, events and dated entries, and end at the figures in its
+`Report`. They assume that memory doesn't run out.
+
+**Each event** (src/accounts.stet and src/season.stet)
+- An event is accepted unless its grower is unknown, it contradicts itself, it brings cane from a
+  finished farm, or a total would be too large. A grower is accepted unless they're already listed,
+  or the district's crop would be too large. Those are always rejected, and change nothing.
+- Refused bins are tallied as forfeited if they were `declined`, or lost to a harvester that the mill
+  doesn't excuse, and otherwise as excused. Only forfeited bins add to a grower's forfeits, and only
+  `make_up` reduces them.
+- A grower's filled, unsupplied, excused and forfeited bins add up to those offered.
+
+**Each report** (src/season.stet and src/promises.stet)
+- Every grower is reported, and measured against the same share. Their kilograms ahead, their right,
+  the part that they have no right to, their pause, and whether they're ahead, even or behind are
+  exactly as "How it's worked out" says.
 - A right is whole kilograms, and never more than the crop still standing or the shortfall. It falls
   short of the shortfall by no more than the grower's own forfeits.
-- Forfeits grow only by bins refused as `declined`, or for a harvester that the mill doesn't excuse.
-- Burned cane counts exactly as the same weight delivered in a turn.
-- Every grower is reported, and measured against the same share, on the last estimate recorded.
-- Recording a refusal never raises the refuser's right, lowers a neighbour's, or pauses a neighbour.
-- Only a grower who is ahead by more than their tolerance must pause. While any cane is standing,
-  somebody who has some may cut.
-- A grower's filled, unsupplied, excused and forfeited bins add up to those offered, and a rejected
-  grower or event changes nothing.
+- A grower who has delivered or forfeited as large a part of their crop as anybody has no right.
+- Only a grower who is ahead by more than their tolerance must pause. While nobody has forfeits, all
+  of those must, unless they've finished. While any cane is standing, somebody who has some may cut.
+
+**Each refusal** (src/promises.stet). These compare reports made straight after the turn.
+- Recording a turn in which no bin was filled never raises that grower's right, lowers a neighbour's,
+  or pauses a neighbour.
+- Declining bins that a grower had the cane to fill never gives them more cane, counting their right,
+  than filling them would have. Their right is the same either way if nobody else has forfeits. A
+  neighbour's pause is the same if that neighbour has none. Where both have forfeits, the right and
+  the pause can differ: see the first question in NOTES.md.
+
+**A whole log,** through `log.fold`, in any order of date and up to any day (src/log.stet and
+src/log_promises.stet)
+- Folding records each entry that's due once, in date order, and a day's entries in the log's order.
+  It fails only if one of them is rejected, and names the first.
+- A grower's delivered and burned kilograms, and each count of their bins, grow by the sum of their
+  entries that are due. Their latest estimate is the one in force, unless they've finished since.
+- Take a log that's accepted, and strike out the bins that the railway didn't supply or that came
+  late or unfit. It's still accepted, and every grower's position, right and pause is the same. That
+  holds too for bins lost to rain, a mill breakdown or a pause.
+- Take a log that's accepted, and log the cane of any turns without refusals as burned. It's still
+  accepted, and every grower's position, right and pause is the same.
+
+The lemmas for whole logs are in src/proofs/.
 
 ## What's only tested
-- The exact size of a right after forfeits, that everybody who should pause is told to, and which
-  events are accepted. These are compared with a plain model on generated seasons, and by example.
-- The words ahead, even and behind, putting the log in date order, reading the files and printing
-  the report.
+- Reading the options and the files, and printing the report, with its percentage and the words
+  "finished" and "needs a new estimate". Generated seasons go from the two files to the printed
+  figures, with dates out of order and `--as-of`, and are compared with the plain model in
+  src/model.tests. Those have three growers and up to 30 rows.
+- Which problem is named for a rejected grower or event, the messages for malformed files, and the
+  exit codes.
 - A season of 2,000 growers and 336,000 turns, which takes under a second.
