@@ -69,6 +69,16 @@ test "a mistake in a file is named, and no report is printed" with scenarios {
   })
 }
 
+test "a declined day isn't put down to the railway because a cell was left blank" with scenarios {
+  with_demo(() => {
+    add_to_log("2027-07-15,Nguyen,turn,40,,,,declined")
+    expect run_command(demo) == CommandResult {
+      exit_code: 1,
+      stderr: "cane: log: line 12: a turn with this reason needs the bins refused, even if it's 0\n",
+    }
+  })
+}
+
 test "a missing file or a wrong option exits with 2" with scenarios {
   with_demo(() => {
     expect run_command("growers x --bin-kg 1")
