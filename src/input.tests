@@ -1,3 +1,6 @@
+import ./accounts { Account }
+import ./model { Few }
+
 const terms = Terms { bin_kg: 1000 }
 const growers_header = "grower,estimate_kg,tolerance_percent\n"
 const log_header = "date,grower,event,offered,filled,refused,kg,reason\n"
@@ -64,4 +67,36 @@ test "a mistake in the log is named" {
 test "a file without its columns isn't an empty season" {
   expect read_log(each("", growers_header)) fails Invalid { message: "the column date is missing" }
   expect read_log(log_header) == []
+}
+
+type Cell = Int where 0 <= it <= 4
+
+// Returns Ann's account after one turn, or none if the row is rejected.
+fn account_after(cells: [Text]) -> Account? {
+  start = read_growers(growers_header + "ann,1000000,2", terms)
+  entries = read_log("{log_header}2027-07-01,ann,turn,{cells.join(",")}") catch _ { return none }
+  folded = log.fold(start, entries) catch _ { return none }
+  folded.growers["ann"]
+}
+
+test "a turn with a cell forgotten is rejected, or means what the whole row does" (
+  filled: Few,
+  refused: Few,
+  unsupplied: Few,
+  reason: Reason,
+  forgotten: Cell,
+) {
+  counts = [filled + refused + unsupplied, filled, refused, 900 * filled]
+  var cells: List<Text> = counts.map(count => "{count}")
+  cells.push(reason.name)
+  whole = account_after(cells) else panic("the whole row is accepted")
+
+  cells[forgotten] = ""
+  partial = account_after(cells) else return
+  if reason == :railway {
+    // Bins that came unfit may pass for bins that never came, since the railway lost both.
+    expect partial.delivered_kg == whole.delivered_kg and partial.forfeited_kg == 0
+  } else {
+    expect partial == whole
+  }
 }
