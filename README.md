@@ -55,7 +55,8 @@ of date. Leave blank the cells that an event doesn't use.
 
 A lost day is a turn with its bins refused and a reason. `rain`, `railway` (bins that came late or
 unfit), `mill_breakdown` and `paused` (the mill said to) are excused. `declined` and
-`harvester_breakdown` forfeit the bins.
+`harvester_breakdown` forfeit the bins. If a turn has unfilled bins and any reason but `railway`, its
+`refused` can't be blank: write 0 if the bins never came.
 
 ## The library
 From a module in src/:
@@ -67,7 +68,7 @@ From a module in src/:
       var season = Season(Terms { bin_kg: 5000 })
       season.add_grower("Rossi", 1_000_000, 2)
       season.add_grower("Singh", 1_000_000, 2)
-      season.record("Rossi", :turn(Turn { offered: 20, filled: 20, kg: 100_000 }))
+      season.record("Rossi", :turn(Turn { offered: 20, filled: 20, refused: 0, kg: 100_000 }))
       season.record("Singh", :turn(Turn { offered: 20, refused: 20, reason: :rain }))
 
       // Rossi must pause, and Singh may catch up 50,000 kg.

@@ -36,7 +36,7 @@ pub fn Terms.excuses(self, reason: Reason) -> Bool {
 pub data Turn {
   offered: Bins,
   filled: Bins = 0,
-  refused: Bins = 0,
+  refused: Bins,  // This has no default, since leaving it out would blame the railway.
   kg: Kg = 0,
   reason: Reason? = none,
 }

@@ -31,7 +31,7 @@ test "a mill can excuse harvester breakdowns" {
 }
 
 test "bins that never came aren't forfeited, whatever the reason given" {
-  account = account_after([:turn(Turn { offered: 9, reason: each(Reason.all) })])
+  account = account_after([:turn(Turn { offered: 9, refused: 0, reason: each(Reason.all) })])
   expect account.forfeited_kg == 0 and account.bins == BinTally { offered: 9, unsupplied: 9 }
 }
 
@@ -39,16 +39,21 @@ test "a turn that contradicts itself is rejected" {
   expect account_after([
     :turn(Turn { offered: 3, filled: 2, refused: 2, kg: 1, reason: :rain }),
   ]) fails :more_bins_than_offered
-  expect account_after([:turn(Turn { offered: 3, kg: 1 })]) fails :weight_without_bins
-  expect account_after([:turn(Turn { offered: 3, filled: 3 })]) fails :bins_without_weight
+  expect account_after([:turn(Turn { offered: 3, refused: 0, kg: 1 })]) fails :weight_without_bins
+  expect account_after([
+    :turn(Turn { offered: 3, filled: 3, refused: 0 }),
+  ]) fails :bins_without_weight
   expect account_after([:turn(Turn { offered: 3, refused: 1 })]) fails :reason_missing
 }
 
 test "totals that don't fit are rejected" {
   most = Int.max_value()
-  heavy = Event.turn(Turn { offered: 1, filled: 1, kg: most })
+  heavy = Event.turn(Turn { offered: 1, filled: 1, refused: 0, kg: most })
   expect account_after([heavy, heavy]) fails :too_large
-  expect account_after([:turn(Turn { offered: most }), :turn(Turn { offered: 1 })]) fails :too_large
+  expect account_after([
+    :turn(Turn { offered: most, refused: 0 }),
+    :turn(Turn { offered: 1, refused: 0 }),
+  ]) fails :too_large
   expect account_after([
     :turn(Turn { offered: most, refused: most, reason: :declined }),
   ]) fails :too_large
@@ -82,7 +87,8 @@ test "the crop follows the latest estimate, and is never less than was delivered
 
 test "a finished grower delivers nothing more until there's a new estimate" {
   expect account_after([:burned(700), :finished]).crop_kg() == 700
-  late = each(Event.burned(1), :make_up(1), :turn(Turn { offered: 1, filled: 1, kg: 1 }))
+  late =
+    each(Event.burned(1), :make_up(1), :turn(Turn { offered: 1, filled: 1, refused: 0, kg: 1 }))
   expect account_after([:finished, late]) fails :already_finished
   expect account_after([:finished, :estimate(10), late]).standing_kg() == 9
 }

@@ -56,13 +56,7 @@ fn LogRow.to_event(self, line: Int) -> Event {
   if @event != :turn and has_turn_cells { fail invalid(line, "only a turn has bins or a reason") }
 
   match (@event, @kg) {
-    (:turn, kg) => :turn(Turn {
-      offered: @offered else fail invalid(line, "a turn needs the bins offered"),
-      filled: @filled else 0,
-      refused: @refused else 0,
-      kg: kg else 0,
-      reason: @reason,
-    })
+    (:turn, _) => :turn(@to_turn(line))
     (:burned, some(kg)) => :burned(kg)
     (:make_up, some(kg)) => :make_up(kg)
     (:estimate, some(kg)) => :estimate(kg)
@@ -70,6 +64,19 @@ fn LogRow.to_event(self, line: Int) -> Event {
     (:finished, none) => :finished
     (:finished, some(_)) => fail invalid(line, "finished takes no kg")
   }
+}
+
+fn LogRow.to_turn(self, line: Int) -> Turn {
+  offered = @offered else fail invalid(line, "a turn needs the bins offered")
+  filled = @filled else 0
+
+  // Taking this blank for 0 would blame the railway for bins that the row puts down to something
+  // else, and a declined turn would earn a right.
+  if @refused is none and filled < offered and @reason is some(reason) and reason != :railway {
+    fail invalid(line, "a turn with this reason needs the bins refused, even if it's 0")
+  }
+
+  Turn { offered, filled, refused: @refused else 0, kg: @kg else 0, reason: @reason }
 }
 
 // Returns each row with its line number.

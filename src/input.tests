@@ -37,7 +37,7 @@ test "each kind of event is read" {
   expect entries.map(entry => entry.line) == [2, 3, 5, 6, 7, 8]
   expect entries.map(entry => entry.event) == [
     :turn(Turn { offered: 9, filled: 4, refused: 3, kg: 4100, reason: :rain }),
-    :turn(Turn { offered: 9 }),
+    :turn(Turn { offered: 9, refused: 0 }),
     :burned(50),
     :make_up(60),
     :estimate(70),
@@ -62,6 +62,11 @@ test "a mistake in the log is named" {
     "2027-07-01,ann,turn,1,,1,,fog",
   )
   expect log_mistake(row).contains("line 2")
+}
+
+test "a turn that refuses no bins is accepted where it has only one meaning" {
+  cells = each("9,,,,", "9,,,,railway", "9,9,,8000,harvester_breakdown", "9,,0,,declined")
+  expect log_mistake("2027-07-01,ann,turn,{cells}") == "accepted"
 }
 
 test "a file without its columns isn't an empty season" {

@@ -140,7 +140,9 @@ fn log_file(rows: [Row], load_kg: Int) -> Text {
   for row in rows {
     cells: Text = match row.step {
       :turn(full, empty, missing, reason) => {
-        bins = "{full + empty + missing},{cell(full)},{cell(empty)}"
+        needs_refused = missing > 0 and reason is not none and reason != :railway
+        refused: Text = if needs_refused { "{empty}" } else { cell(empty) }
+        bins = "{full + empty + missing},{cell(full)},{refused}"
         "turn,{bins},{cell(2 * full * load_kg)},{reason?.name else ""}"
       }
       :burned(loads) => "burned,,,,{loads * load_kg},"

@@ -153,7 +153,7 @@ pub fn declining_is_no_better_than_filling(
   var declined = copy before, filled = copy before
   {
     declined.record(grower, :turn(Turn { offered: bins, refused: bins, reason: :declined }))
-    filled.record(grower, :turn(Turn { offered: bins, filled: bins, kg }))
+    filled.record(grower, :turn(Turn { offered: bins, filled: bins, refused: 0, kg }))
   } catch _ {
     return true
   }

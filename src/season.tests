@@ -14,13 +14,13 @@ fn pair(events: [(Str, Event)]) -> Season {
   season_of([("ann", 1_000_000), ("bob", 1_000_000)], events)
 }
 
-fn filled(kg: Kg) -> Event { :turn(Turn { offered: 1, filled: 1, kg }) }
+fn filled(kg: Kg) -> Event { :turn(Turn { offered: 1, filled: 1, refused: 0, kg }) }
 
 fn refused(bins: Bins, reason: Reason) -> Event {
   :turn(Turn { offered: bins, refused: bins, reason })
 }
 
-fn unsupplied(bins: Bins) -> Event { :turn(Turn { offered: bins }) }
+fn unsupplied(bins: Bins) -> Event { :turn(Turn { offered: bins, refused: 0 }) }
 
 fn Season.rights(self) -> List<Int> { @report().lines.map(line => Int(line.position.catch_up_kg)) }
 
@@ -207,7 +207,7 @@ test "README.md's example" {
   var season = Season(Terms { bin_kg: 5000 })
   season.add_grower("Rossi", 1_000_000, 2)
   season.add_grower("Singh", 1_000_000, 2)
-  season.record("Rossi", :turn(Turn { offered: 20, filled: 20, kg: 100_000 }))
+  season.record("Rossi", :turn(Turn { offered: 20, filled: 20, refused: 0, kg: 100_000 }))
   season.record("Singh", :turn(Turn { offered: 20, refused: 20, reason: :rain }))
 
   lines = season.report().lines
