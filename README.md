@@ -4,8 +4,8 @@ A sugar mill tries to take the same share of every grower's crop as the season p
 folds the mill's log into how far each grower is ahead or behind, how much each may catch up, and
 who must pause. A small command drives it from two CSV files.
 
-    stet build
-    tmp/main demo/growers.csv demo/log.csv --bin-kg 5000
+    stet build src/cane/main.stet -o tmp/cane
+    tmp/cane demo/growers.csv demo/log.csv --bin-kg 5000
 
 That prints:
 
@@ -59,10 +59,10 @@ unfit), `mill_breakdown` and `paused` (the mill said to) are excused. `declined`
 `refused` can't be blank: write 0 if the bins never came.
 
 ## The library
-From a module in src/:
+In your own project, run `stet add DIR mill/cane`, where DIR is this folder. Then:
 
-    import ./accounts { Terms, Turn }
-    import ./season { Season }
+    import mill/cane { Season }
+    import mill/cane/accounts { Terms, Turn }
 
     fn main() {
       var season = Season(Terms { bin_kg: 5000 })
@@ -72,17 +72,20 @@ From a module in src/:
       season.record("Singh", :turn(Turn { offered: 20, refused: 20, reason: :rain }))
 
       // Rossi must pause, and Singh may catch up 50,000 kg.
-      for line in season.report().lines { Console.print("{line.grower}: {line.position}") }
+      for line in season.report().lines {
+        right = "may catch up {line.position.catch_up_kg} kg"
+        Console.print("{line.grower} {right}, and must pause: {line.position.must_pause}")
+      }
     }
 
 `add_grower` and `record` fail with a `problems.Problem`. `log.fold` records a list of dated entries,
-and `input` reads the CSV files. Only src/main.stet does any input or output.
+and `input` reads the CSV files. Only the command, in src/cane/, does any input or output.
 
 ## What's proved
 The proofs begin at the library's growers, events and dated entries, and end at the figures in its
 `Report`. They assume that memory doesn't run out.
 
-**Each event** (src/accounts.stet and src/season.stet)
+**Each event** (accounts.stet and cane.stet)
 - An event is accepted unless its grower is unknown, it contradicts itself, it brings cane from a
   finished farm, or a total would be too large. A grower is accepted unless they're already listed,
   or the district's crop would be too large. Those are always rejected, and change nothing.
@@ -91,7 +94,7 @@ The proofs begin at the library's growers, events and dated entries, and end at 
   `make_up` reduces them.
 - A grower's filled, unsupplied, excused and forfeited bins add up to those offered.
 
-**Each report** (src/season.stet and src/promises.stet)
+**Each report** (cane.stet and promises.stet)
 - Every grower is reported, and measured against the same share. Their kilograms ahead, their right,
   the part that they have no right to, their pause, and whether they're ahead, even or behind are
   exactly as "How it's worked out" says.
@@ -101,7 +104,7 @@ The proofs begin at the library's growers, events and dated entries, and end at 
 - Only a grower who is ahead by more than their tolerance must pause. While nobody has forfeits, all
   of those must, unless they've finished. While any cane is standing, somebody who has some may cut.
 
-**Each refusal** (src/promises.stet). These compare reports made straight after the turn.
+**Each refusal** (promises.stet). These compare reports made straight after the turn.
 - Recording a turn in which no bin was filled never raises that grower's right, lowers a neighbour's,
   or pauses a neighbour.
 - Declining bins that a grower had the cane to fill never gives them more cane, counting their right,
@@ -109,8 +112,8 @@ The proofs begin at the library's growers, events and dated entries, and end at 
   neighbour's pause is the same if that neighbour has none. Where both have forfeits, the right and
   the pause can differ: see the first question in NOTES.md.
 
-**A whole log,** through `log.fold`, in any order of date and up to any day (src/log.stet and
-src/log_promises.stet)
+**A whole log,** through `log.fold`, in any order of date and up to any day (log.stet and
+log_promises.stet)
 - Folding records each entry that's due once, in date order, and a day's entries in the log's order.
   It fails only if one of them is rejected, and names the first.
 - A grower's delivered and burned kilograms, and each count of their bins, grow by the sum of their
@@ -121,13 +124,13 @@ src/log_promises.stet)
 - Take a log that's accepted, and log the cane of any turns without refusals as burned. It's still
   accepted, and every grower's position, right and pause is the same.
 
-The lemmas for whole logs are in src/proofs/.
+The lemmas for whole logs are in lemmas/.
 
 ## What's only tested
 - Reading the options and the files, and printing the report, with its percentage and the words
   "finished" and "needs a new estimate". Generated seasons go from the two files to the printed
   figures, with dates out of order and `--as-of`, and are compared with the plain model in
-  src/model.tests. Those have three growers and up to 30 rows.
+  model.tests. Those have three growers and up to 30 rows.
 - Which problem is named for a rejected grower or event, the messages for malformed files, and the
   exit codes.
 - A season of 2,000 growers and 336,000 turns, which takes under a second.

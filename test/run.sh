@@ -3,6 +3,10 @@
 # growers, each with a turn on 168 days. The log is in grower order, so it has to be sorted.
 set -eu
 
+work=$(mktemp -d)
+trap 'rm -rf "$work"' EXIT
+cd "$work"
+
 awk 'BEGIN {
   print "grower,estimate_kg,tolerance_percent"
   for (grower = 0; grower < 2000; grower++) print "farm" grower ",8400000,2"

@@ -1,15 +1,13 @@
 // The command: reads the mill's two files, folds them with the library, and prints the report.
+import cane { Report }
 import cli
 import io
 import system
 import time { Date }
-import ./accounts { BinKg, Terms }
-import ./input
-import ./log
-import ./log_promises
+import cane/accounts { BinKg, Terms }
+import cane/input
+import cane/log
 import ./output
-import ./promises
-import ./season { Report }
 
 must only panic explicitly
 

@@ -1,5 +1,7 @@
 // Every reason for which the library rejects a grower or an event.
 
+pub module
+
 pub table Problem        | message: Str {
   unknown_grower         | "there's no such grower"
   duplicate_grower       | "the grower is listed twice"

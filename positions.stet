@@ -4,6 +4,8 @@
 // forfeited turns are treated as filled. A right or a pause needs both measures to agree. Delivered
 // cane alone would make a grower wait for a neighbour who refuses bins. Counted cane alone would
 // let a grower catch up who isn't behind, and pause one who isn't ahead.
+pub module
+
 import ./accounts { Account, Kg }
 
 // The part of the district's crop that the mill has taken, as an exact fraction.

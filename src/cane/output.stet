@@ -1,8 +1,8 @@
 // Writes a report for people to read.
+import cane { Line, Report }
 import unicode
-import ./accounts { Percent }
-import ./positions { Share }
-import ./season { Line, Report }
+import cane/accounts { Percent }
+import cane/positions { Share }
 
 pub fn as_tables(report: Report) -> Text {
   share = report.share

@@ -1,5 +1,7 @@
 // One grower's account: the cane that the mill has taken, and what became of each bin it offered.
 // Nothing here depends on any other grower.
+pub module
+
 import ./problems { Problem }
 
 pub type Kg = Int where it >= 0
@@ -137,7 +139,7 @@ pub spec fn is_valid(event: Event, account: Account, terms: Terms) -> Bool {
 }
 
 // Returns the account as it is after the event.
-pub fn Account.after(self, event: Event, terms: Terms) -> Account {
+pub fn Account.after(self, event: Event, terms: Terms) -> Account fails Problem {
   claim never panics
   claim succeeds == is_valid(event, self, terms)
 
@@ -224,4 +226,6 @@ fn Turn.forfeited_bins(self, terms: Terms) -> Bins {
   if @reason is some(reason) and not terms.excuses(reason) { @refused } else { 0 }
 }
 
-pub fn add(total: Int, more: Int) -> Int { total.checked_add(more) else fail Problem.too_large }
+internal fn add(total: Int, more: Int) -> Int {
+  total.checked_add(more) else fail Problem.too_large
+}

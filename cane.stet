@@ -1,5 +1,9 @@
 // The library's entry point. Make a Season, add its growers, record events as they happen, and ask
 // for a report at any time.
+pub module
+
+must only panic explicitly
+
 import ./accounts { Account, Event, Kg, Terms, Tolerance }
 import ./positions { Pace, Position, Share }
 import ./problems { Problem }
@@ -20,7 +24,8 @@ pub data Report { share: Share, lines: List<Line> }
 
 pub fn Season.new(terms: Terms) -> Season { Season { terms } }
 
-pub fn Season.add_grower(edit self, grower: Str, estimate_kg: Kg, tolerance: Tolerance) {
+pub fn Season.add_grower(edit self, grower: Str, estimate_kg: Kg, tolerance: Tolerance)
+    fails Problem {
   claim succeeds
     == (not (old @growers).has(grower) and old @crop_kg + estimate_kg <= Int.max_value())
   claim if fails { identical(self, old self) }
@@ -50,7 +55,7 @@ pub spec fn Season.accepts(self, grower: Str, event: Event) -> Bool {
     and district_kg - account.crop_kg() + after.crop_kg() <= Int.max_value()
 }
 
-pub fn Season.record(edit self, grower: Str, event: Event) {
+pub fn Season.record(edit self, grower: Str, event: Event) fails Problem {
   claim succeeds == (old self).accepts(grower, event)
   claim if fails { identical(self, old self) }
   claim @terms == old @terms

@@ -1,10 +1,10 @@
 // These tests run the real main on a simulated machine.
 import server/scenarios { CommandResult, run_command, start_command, write_file }
-import ./model { Farm, Hundredths, Mill, Small, Step, Who }
+import /model { Farm, Hundredths, Mill, Small, Step, Who }
 
-const demo_growers: [u8] = embed "../demo/growers.csv"
-const demo_log: [u8] = embed "../demo/log.csv"
-const demo_report: [u8] = embed "../demo/report.txt"
+const demo_growers: [u8] = embed "../../demo/growers.csv"
+const demo_log: [u8] = embed "../../demo/log.csv"
+const demo_report: [u8] = embed "../../demo/report.txt"
 const demo = "growers log --bin-kg 5000"
 
 fn with_demo(scene: fn()) {

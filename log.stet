@@ -1,10 +1,12 @@
 // Folds a dated log into a season.
-part proofs/date_order
+pub module
+
+part lemmas/date_order
 
 import time { Date }
 import ./accounts { Event }
 import ./problems { Problem }
-import ./season { Season }
+import ./cane { Season }
 
 // `line` says where the entry came from, so that a rejected one can be found.
 pub data Entry { line: Int, date: Date, grower: Text, event: Event }
@@ -35,7 +37,7 @@ pub spec fn is_due(entry: Entry, last_day: Date?) -> Bool {
 }
 
 // Only claims call this, since they can't call a method that edits.
-pub fn recorded(before: Season, entry: Entry) -> Season {
+internal fn recorded(before: Season, entry: Entry) -> Season {
   claim never panics
 
   var after = copy before
@@ -55,7 +57,7 @@ pub spec fn replay(start: Season, entries: [Entry], last_day: Date?) -> Season f
 
 // Records the entries in date order, up to and including `last_day` if there is one. A day's
 // entries keep their order in the log.
-pub fn fold(take start: Season, entries: [Entry], last_day: Date? = none) -> Season {
+pub fn fold(take start: Season, entries: [Entry], last_day: Date? = none) -> Season fails Rejected {
   spec plain = replay(old start, in_date_order(entries), last_day)
 
   claim if succeeds { identical(result, plain) }

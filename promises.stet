@@ -3,7 +3,7 @@
 // always does.
 import ./accounts { Account, Bins, Kg, Terms, Turn }
 import ./positions { Pace, Share, position_of }
-import ./season { Season }
+import ./cane { Season }
 
 // A position depends on nothing else, either in the grower's account or in anybody else's.
 pub fn stand_alike(a: Account, b: Account) -> Bool {

@@ -1,9 +1,11 @@
 // Reads the mill's two CSV files. README.md describes their columns.
+pub module
+
 import csv
 import time { Date }
 import ./accounts { Bins, Event, Kg, Reason, Terms, Tolerance, Turn }
 import ./log { Entry }
-import ./season { Season }
+import ./cane { Season }
 
 // The message says where in the file the mistake is.
 pub data Invalid { message: Text }
@@ -29,7 +31,7 @@ data LogRow {
 LogRow is csv.Csv
 
 // Returns the season as it is before any cane is cut.
-pub fn read_growers(text: Str, terms: Terms) -> Season {
+pub fn read_growers(text: Str, terms: Terms) -> Season fails Invalid {
   var start = Season(terms)
   for (line, row) in read_rows<GrowerRow>(text) {
     start.add_grower(row.grower, row.estimate_kg, row.tolerance_percent) catch e {
@@ -40,7 +42,7 @@ pub fn read_growers(text: Str, terms: Terms) -> Season {
   start
 }
 
-pub fn read_log(text: Str) -> List<Entry> {
+pub fn read_log(text: Str) -> List<Entry> fails Invalid {
   read_rows<LogRow>(text).map(((line, row)) => Entry {
     line,
     date: row.date,

@@ -1,13 +1,13 @@
 // Proves the promises about a whole log, through `log.fold`, which is what the command calls.
 // Nothing calls this code.
-part proofs/log_totals, proofs/two_logs
+part lemmas/log_totals, lemmas/two_logs
 
 import time { Date }
 import ./accounts { Account, Event, Reason, Terms, Turn, bins_of, burned_weight_of, weight_of }
 import ./log { Entry, fold, in_date_order, is_due, place_of, replay }
 import ./positions
 import ./promises { stand_alike }
-import ./season { Report, Season }
+import ./cane { Report, Season }
 
 spec fn applies_to(entry: Entry, grower: Str, last_day: Date?) -> Bool {
   entry.grower == grower and is_due(entry, last_day)
