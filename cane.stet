@@ -22,7 +22,11 @@ pub data Line { grower: Text, account: Account, position: Position }
 // The lines are in the order in which the growers were added.
 pub data Report { share: Share, lines: List<Line> }
 
-pub fn Season.new(terms: Terms) -> Season { Season { terms } }
+pub fn Season.new(terms: Terms) -> Season {
+  claim result.terms == terms and result.growers.size == 0
+
+  Season { terms }
+}
 
 pub fn Season.add_grower(edit self, grower: Str, estimate_kg: Kg, tolerance: Tolerance)
     fails Problem {
