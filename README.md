@@ -112,6 +112,14 @@ The proofs begin at the library's growers, events and dated entries, and end at 
   neighbour's pause is the same if that neighbour has none. Where both have forfeits, the right and
   the pause can differ: see the first question in NOTES.md.
 
+**Each failure of the railway** (promises.stet). This compares the report straight after the turn
+with the one had the bins come, and been filled from cane that was standing.
+- The failure never pauses the grower or lowers their right. If they have no forfeits, they may catch
+  up all of their shortfall.
+- If they have forfeits, it adds at most a kilogram of rounding to what they have no right to, unless
+  their deliveries, those bins and their forfeits come to their share or more, counting everybody's
+  forfeited bins as filled. There it can add more: see NOTES.md on whether a forfeit lapses.
+
 **A whole log,** through `log.fold`, in any order of date and up to any day (log.stet and
 log_promises.stet)
 - Folding records each entry that's due once, in date order, and a day's entries in the log's order.

@@ -115,6 +115,19 @@ test "forfeits alone neither pause a grower nor give a neighbour a right" {
   expect season.rights() == [0, 0] and season.pauses() == [false, false]
 }
 
+// This is the case in NOTES.md's open question about a forfeit that lapses.
+test "a forfeit that was levelled without a make-up still reduces a later right" {
+  levelled: List<(Str, Event)> = [
+    ("ann", refused(100, :declined)),
+    ("bob", filled(100_000)),
+    ("ann", each(filled(100_000), :burned(100_000))),
+  ]
+  expect pair(levelled).ahead() == [0, 0]
+  season = pair(levelled + [("ann", unsupplied(100)), ("bob", filled(100_000))])
+  expect season.ahead() == [-50_000, 50_000]
+  expect season.rights() == [0, 0] and season.pauses() == [false, false]
+}
+
 // The next two are the cases in NOTES.md's open question about two growers who both forfeit.
 test "growers who forfeit alike lose no right against each other" {
   season = pair([

@@ -38,6 +38,79 @@ pub fn unsupplied_bins_never_count(
   stand_alike(as_it_was, account.after(:turn(Turn { ..turn, offered }), terms))
 }
 
+// Compares a season in which the railway fails to supply some bins with one in which they come and
+// the grower fills them. It returns true if the failure neither paused the grower nor lowered their
+// right. If they have no forfeits, all of their shortfall has to be theirs to catch up. If they
+// have, the failure mustn't add to what they've no right to, beyond a kilogram of rounding, unless
+// the filled bins and their forfeits would have come to their share or more.
+pub fn railway_failure_costs_no_right(before: Season, grower: Str, bins: Bins, kg: Kg) -> Bool {
+  require before.growers.has(grower) and kg <= before.growers[grower].standing_kg()
+  claim result
+
+  var failed = copy before, filled = copy before
+  {
+    failed.record(grower, :turn(Turn { offered: bins, refused: 0 }))
+    filled.record(grower, :turn(Turn { offered: bins, filled: bins, refused: 0, kg }))
+  } catch _ {
+    return true
+  }
+
+  pace_failed = failed.pace()
+  pace_filled = filled.pace()
+  own_failed = failed.growers[grower]
+  own_filled = filled.growers[grower]
+  spec counted = own_filled.counted_kg() - own_failed.counted_kg()
+  prove own_failed.crop_kg() == own_filled.crop_kg()
+  prove own_filled.crop_kg() <= pace_filled.counted.crop_kg
+  prove pace_failed.counted.crop_kg == pace_filled.counted.crop_kg
+  prove pace_failed.counted.taken_kg + counted == pace_filled.counted.taken_kg
+  prove pace_failed.delivered.taken_kg + kg == pace_filled.delivered.taken_kg
+  proof failure_compares(own_failed, pace_failed, own_filled, pace_filled)
+
+  as_failed = position_of(own_failed, pace_failed)
+  as_filled = position_of(own_filled, pace_filled)
+  has_had_share = own_filled.counted_kg() >= pace_filled.counted.of_crop(own_filled.crop_kg())
+  (as_filled.must_pause or not as_failed.must_pause)
+    and as_failed.catch_up_kg >= as_filled.catch_up_kg
+    and (own_failed.forfeited_kg > 0 or as_failed.no_right_kg == 0)
+    and (has_had_share or as_failed.no_right_kg - 1 <= as_filled.no_right_kg)
+}
+
+proof fn failure_compares(failed: Account, slower: Pace, filled: Account, faster: Pace) {
+  spec kg = filled.delivered_kg - failed.delivered_kg
+  spec counted = filled.counted_kg() - failed.counted_kg()
+  spec crop = filled.crop_kg()
+  spec as_failed = position_of(failed, slower)
+  spec as_filled = position_of(filled, faster)
+
+  require kg >= 0, failed.crop_kg() == crop <= faster.counted.crop_kg
+  require failed.forfeited_kg == filled.forfeited_kg, failed.tolerance == filled.tolerance
+  require failed.is_finished == filled.is_finished
+  require slower.counted.crop_kg == faster.counted.crop_kg
+  require slower.delivered.taken_kg + kg == faster.delivered.taken_kg
+  require slower.counted.taken_kg + counted == faster.counted.taken_kg
+
+  claim as_filled.must_pause or not as_failed.must_pause
+  claim as_failed.catch_up_kg >= as_filled.catch_up_kg
+  claim filled.counted_kg() >= faster.counted.of_crop(crop)
+    or as_failed.no_right_kg - 1 <= as_filled.no_right_kg
+
+  share_grows(slower.delivered, faster.delivered, crop)
+  share_grows(slower.counted, faster.counted, crop)
+  if counted == kg {
+    shares_grow_alike(slower.delivered, faster.delivered, slower.counted, faster.counted, crop)
+  }
+}
+
+// The same cane adds the same to a grower's share on either measure, but for rounding.
+proof fn shares_grow_alike(a: Share, next_a: Share, b: Share, next_b: Share, crop_kg: Kg) {
+  require a.crop_kg == next_a.crop_kg == b.crop_kg == next_b.crop_kg
+  require next_a.taken_kg - a.taken_kg == next_b.taken_kg - b.taken_kg
+
+  claim next_b.of_crop(crop_kg) - b.of_crop(crop_kg)
+    <= next_a.of_crop(crop_kg) - a.of_crop(crop_kg) + 1
+}
+
 // Any cane that could be delivered in a turn can be taken burned, and it counts just the same.
 pub fn burned_cane_counts(account: Account, terms: Terms, turn: Turn) -> Bool {
   require turn.refused == 0
