@@ -139,6 +139,10 @@ The lemmas for whole logs are in lemmas/.
   "finished" and "needs a new estimate". Generated seasons go from the two files to the printed
   figures, with dates out of order and `--as-of`, and are compared with the plain model in
   model.tests. Those have three growers and up to 30 rows.
+- That a turn with any one cell left blank is rejected, or means what the whole row does.
+- That after any later events, a refusal still hasn't raised that grower's right, lowered a
+  neighbour's or paused a neighbour, compared with never being offered the bins.
+- That another project can add the library and call it.
 - Which problem is named for a rejected grower or event, the messages for malformed files, and the
   exit codes.
 - A season of 2,000 growers and 336,000 turns, which takes under a second.

@@ -1,5 +1,5 @@
 import ./accounts { Bins, Reason, Turn }
-import ./model { Farm, Hundredths, Mill, Small, Step, Who }
+import ./model { Farm, Few, Hundredths, Mill, Small, Step, Who }
 
 // Every grower has a tolerance of 2%, and a bin holds a tonne.
 fn season_of(estimates: [(Str, Kg)], events: [(Str, Event)]) -> Season {
@@ -187,6 +187,12 @@ fn event_of(step: Step) -> Event {
   }
 }
 
+// Records the step, and returns false if it's rejected.
+fn Season.takes(edit self, who: Who, step: Step) -> Bool {
+  @record("{who}", event_of(step)) catch _ { return false }
+  true
+}
+
 test "a season agrees with a plain model after every step" (
   growers: [(Small, Small, Hundredths); 3],
   excuses_harvester: Bool,
@@ -212,6 +218,33 @@ test "a season agrees with a plain model after every step" (
     for at, line in season.report().lines {
       expect line.position == farms[at].position_among(farms)
       expect line.account.bins == farms[at].bins and line.account.burned_kg == farms[at].burned
+    }
+  }
+}
+
+test "a refusal gains nothing and harms nobody, whatever happens later" (
+  growers: [(Small, Few); 3],
+  earlier: List<(Who, Step)>,
+  refuser: Who,
+  bins: Few,
+  reason: Reason,
+  later: List<(Who, Step)>,
+) {
+  var never_offered = Season(Terms { bin_kg: 3 })
+  for who, (estimate, percent) in growers {
+    never_offered.add_grower("{who}", estimate, Tolerance.units(100 * percent))
+  }
+
+  for (who, step) in earlier { _ = never_offered.takes(who, step) }
+  var with_refusal = copy never_offered
+  with_refusal.record("{refuser}", refused(bins, reason))
+  for (who, step) in later {
+    expect with_refusal.takes(who, step) == never_offered.takes(who, step)
+    expect with_refusal.rights()[refuser] <= never_offered.rights()[refuser]
+    for other in 0..3 {
+      if other == refuser { continue }
+      expect with_refusal.rights()[other] >= never_offered.rights()[other]
+      expect never_offered.pauses()[other] or not with_refusal.pauses()[other]
     }
   }
 }
