@@ -25,7 +25,8 @@ That prints:
 
 `--bin-kg` is what a refused bin is taken to have held. `--as-of 2027-07-08` stops at the end of that
 day, and `--excuse-harvester` excuses harvester breakdowns. The command exits with 1 for a mistake in
-a file, 2 for a wrong option or a file that can't be read as text, and 3 if output was lost.
+a file, 2 for a wrong option or a file that can't be read as text, and 3 if output was lost, or 141
+if its reader closed the pipe.
 
 ## How it's worked out
 - A grower's **crop** is their latest estimate, or what they've delivered if that's more.
@@ -110,7 +111,7 @@ The proofs begin at the library's growers, events and dated entries, and end at 
 - Declining bins that a grower had the cane to fill never gives them more cane, counting their right,
   than filling them would have. Their right is the same either way if nobody else has forfeits. A
   neighbour's pause is the same if that neighbour has none. Where both have forfeits, the right and
-  the pause can differ: see the first question in NOTES.md.
+  the pause can differ: see NOTES.md on two growers who both forfeit.
 
 **Each failure of the railway** (promises.stet). This compares the report straight after the turn
 with the one had the bins come, and been filled from cane that was standing.
